@@ -1,0 +1,71 @@
+// Where each tile lies and how it's turned, and the two moves that change that.
+
+// Quarter turns, clockwise.
+pub type Turns = Int where 0 <= it <= 3
+
+// `tile` is the tile's number in its set.
+pub data Piece { tile: Int, turns: Turns = 0 }
+
+pub type Move = swap(one: Int, other: Int) | turn(spot: Int, turns: Turns)
+
+// The piece on each spot. No tile is ever lost or doubled.
+pub type Layout { pub readonly pieces: List<Piece> }
+  claim has_each_tile_once(@pieces)
+
+fn has_each_tile_once(pieces: [Piece]) -> Bool {
+  claim result == every later in 0..pieces.size {
+    0 <= pieces[later].tile < pieces.size
+      and every earlier in 0..later { pieces[earlier].tile != pieces[later].tile }
+  }
+
+  for later, piece in pieces {
+    if not (0 <= piece.tile < pieces.size) { return false }
+    if pieces[..later].any(earlier => earlier.tile == piece.tile) { return false }
+  }
+
+  true
+}
+
+pub fn Layout.of(pieces: [Piece]) -> Layout? {
+  claim (result is not none) == has_each_tile_once(pieces)
+  claim if result is some(layout) { layout.pieces == pieces }
+
+  if has_each_tile_once(pieces) { Layout { pieces } } else { none }
+}
+
+pub fn Layout.size(self) -> Size { @pieces.size }
+
+pub fn Layout.spot_of(self, tile: Int) -> Int? { @pieces.find_where(piece => piece.tile == tile) }
+
+// A move has to stay on the board, and has to change something.
+pub fn Layout.allows(self, move: Move) -> Bool {
+  match move {
+    :swap(one, other) => 0 <= one < @size() and 0 <= other < @size() and one != other
+    :turn(spot, turns) => 0 <= spot < @size() and turns != 0
+  }
+}
+
+pub fn Layout.after(self, move: Move) -> Layout {
+  require @allows(move)
+  claim result.size() == @size()
+  claim every at in 0..@size() {
+    result.pieces[at] == match move {
+      :swap(one, other) if at == one => @pieces[other]
+      :swap(one, other) if at == other => @pieces[one]
+      :turn(spot, turns) if at == spot => @pieces[at].turned(turns)
+      else => @pieces[at]
+    }
+  }
+
+  var pieces = @pieces
+  match move {
+    :swap(one, other) => pieces.swap(one, other)
+    :turn(spot, turns) => pieces[spot] = pieces[spot].turned(turns)
+  }
+
+  Layout { pieces }
+}
+
+pub fn Piece.turned(self, turns: Turns) -> Piece {
+  Piece { tile: @tile, turns: (@turns + turns) % 4 }
+}

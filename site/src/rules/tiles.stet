@@ -1,0 +1,65 @@
+// A board's tiles, and the creatures that they make when they're laid out.
+import ./animals { Creature, Half, join }
+import ./layout { Layout, Piece, Turns }
+import ./shape { Edge, Shape, Side }
+
+// The halves go clockwise from the top.
+pub data Tile { halves: [Half; 4] }
+
+pub fn Tile.half_on(self, side: Side, turns: Turns) -> Half { @halves[(Int(side) + 4 - turns) % 4] }
+
+pub data TileSet { shape: Shape, tiles: List<Tile> } where tiles.size == shape.size()
+
+pub fn TileSet.fits(self, layout: Layout) -> Bool { layout.size() == @tiles.size }
+
+pub fn TileSet.half_of(self, piece: Piece, side: Side) -> Half {
+  @tiles[piece.tile].half_on(side, piece.turns)
+}
+
+pub fn TileSet.half_at(self, layout: Layout, edge: Edge) -> Half {
+  @half_of(layout.pieces[edge.spot], edge.side)
+}
+
+// The creature that the half on this edge is part of.
+pub fn TileSet.creature_at(self, layout: Layout, edge: Edge) -> Creature? {
+  require @fits(layout) and @shape.has(edge.spot)
+
+  // The rim makes nothing, and nor do two heads or two bodies.
+  claim (result is not none)
+    == (@shape.facing(edge) is some(other)
+      and @half_at(layout, edge).part != @half_at(layout, other).part)
+
+  other = try @shape.facing(edge)
+  join(@half_at(layout, edge), @half_at(layout, other))
+}
+
+// All that the board makes, which is at most one creature for each inner seam.
+pub fn TileSet.creatures(self, layout: Layout) -> List<Creature> {
+  require @fits(layout)
+  claim result.size <= @shape.seams().size
+  claim every kind: Creature {
+    result.count(made => made == kind)
+      == @shape.seams().count(seam => @creature_at(layout, seam) == kind)
+  }
+
+  seams = @shape.seams()
+  var made = List<Creature>()
+  for at, seam in seams {
+    invariant made.size <= at
+    invariant every kind: Creature {
+      made.count(one => one == kind) == seams[..at].count(one => @creature_at(layout, one) == kind)
+    }
+
+    if @creature_at(layout, seam) is some(creature) { made.push(creature) }
+  }
+
+  made
+}
+
+// Both sides of a seam belong to the same creature, so neither tile can be drawn joined alone.
+pub proof fn both_sides_agree(set: TileSet, layout: Layout, edge: Edge) {
+  require set.fits(layout) and set.shape.has(edge.spot)
+  claim if set.shape.facing(edge) is some(other) {
+    set.creature_at(layout, edge) == set.creature_at(layout, other)
+  }
+}
