@@ -39,6 +39,13 @@ pub fn Census.wanted(self, creature: Creature) -> Size {
   @lines.first_where(line => line.creature == creature)?.wanted else 0
 }
 
+pub fn Census.total(self) -> Int { @lines.sum(line => line.wanted) }
+
+// How much of the total has been made. A creature that's surplus doesn't count.
+pub fn Census.found(self, made: [Creature]) -> Int {
+  @lines.sum(line => min(line.wanted, count_of(line.creature, made)))
+}
+
 // The creatures that have no line.
 pub fn Census.strays(self, made: [Creature]) -> List<Creature> {
   made.filter(creature => not @lists(creature))

@@ -41,3 +41,8 @@ test "each creature has its own standing" {
 test "a creature can't have two lines" {
   expect Census.of([Line { creature: goat, wanted: 1 }, Line { creature: goat, wanted: 2 }]) is none
 }
+
+test "only the creatures that are wanted count toward the total" {
+  expect example().total() == 3
+  expect example().found([goat, goat, owl_pig, fish_cat, pig_owl]) == 2
+}

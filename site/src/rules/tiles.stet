@@ -8,6 +8,17 @@ pub data Tile { halves: [Half; 4] }
 
 pub fn Tile.half_on(self, side: Side, turns: Turns) -> Half { @halves[(Int(side) + 4 - turns) % 4] }
 
+pub fn Tile.turned(self, turns: Turns) -> Tile {
+  Tile {
+    halves: [
+      @half_on(:top, turns),
+      @half_on(:right, turns),
+      @half_on(:bottom, turns),
+      @half_on(:left, turns),
+    ],
+  }
+}
+
 pub data TileSet { shape: Shape, tiles: List<Tile> } where tiles.size == shape.size()
 
 pub fn TileSet.fits(self, layout: Layout) -> Bool { layout.size() == @tiles.size }
