@@ -1,21 +1,34 @@
 // A puzzle that's being played.
 import ./animals { Creature }
 import ./census { count_of }
+import ./hints { distance, first_wrong_spot, step_toward }
 import ./layout { Layout, Move }
 import ./puzzle { Puzzle }
+import ./search
 
-pub type Game { pub readonly puzzle: Puzzle, pub readonly layout: Layout, pub readonly moves: Int }
+// `guide` is the solution that hints lead to.
+pub type Game {
+  pub readonly puzzle: Puzzle,
+  pub readonly layout: Layout,
+  pub readonly moves: Int,
+  guide: Layout,
+}
   claim @puzzle.set.fits(@layout)
+  claim @puzzle.is_solved_by(@guide)
 
 pub fn Game.new(puzzle: Puzzle) -> Game {
   claim not result.is_won()
 
-  Game { puzzle, layout: puzzle.start, moves: 0 }
+  Game { puzzle, layout: puzzle.start, moves: 0, guide: puzzle.solution }
 }
 
 // Takes up a saved game. Returns none if the layout is for a board of another size.
 pub fn Game.resume(puzzle: Puzzle, layout: Layout, moves: Int) -> Game? {
-  if puzzle.set.fits(layout) { Game { puzzle, layout, moves } } else { none }
+  if puzzle.set.fits(layout) {
+    Game { puzzle, layout, moves, guide: puzzle.solution }
+  } else {
+    none
+  }
 }
 
 pub fn Game.creatures(self) -> List<Creature> { @puzzle.set.creatures(@layout) }
@@ -35,10 +48,38 @@ pub fn Game.play(edit self, move: Move) -> Bool {
   }
 
   claim if not result { identical(self, old self) }
-  claim @puzzle == old @puzzle
+  claim @puzzle == old @puzzle and @guide == old @guide
 
   if not @layout.allows(move) or @is_won() { return false }
   @layout = @layout.after(move)
   @moves += 1
   true
+}
+
+// Chooses a spot to give a hint about. It first looks for a solution that's nearer than the guide,
+// and never takes one that's further, so hints can't go round in circles.
+pub fn Game.choose_hint(edit self) -> Int? {
+  claim identical(self, Game { ..old self, guide: @guide })
+  claim distance(@layout, @guide) <= distance(@layout, old @guide)
+  claim (result is none) == @is_won()
+  claim if result is some(spot) { @puzzle.set.shape.has(spot) and @hint_for(spot) is not none }
+
+  if @is_won() { return none }
+  limit = distance(@layout, @guide)
+  if search.nearer_solution(@puzzle, @layout, limit) is some(found) {
+    if @puzzle.is_solved_by(found) and distance(@layout, found) < limit { @guide = found }
+  }
+
+  first_wrong_spot(@layout, @guide)
+}
+
+// The next move for this spot, or none once it matches the guide.
+pub fn Game.hint_for(self, spot: Int) -> Move? {
+  require @puzzle.set.shape.has(spot)
+  claim (result is none) == (@layout.pieces[spot] == @guide.pieces[spot])
+  claim if result is some(move) {
+    @layout.allows(move) and distance(@layout.after(move), @guide) < distance(@layout, @guide)
+  }
+
+  step_toward(@layout, @guide, spot)
 }

@@ -1,3 +1,4 @@
+import /site/src/levels { Level }
 import ./layout { in_order }
 import ./puzzle { square_puzzle }
 
@@ -18,4 +19,21 @@ test "a move that's refused isn't counted" {
 test "a saved layout has to fit the board" {
   expect Game.resume(square_puzzle(), in_order(4), 9)?.moves == 9
   expect Game.resume(square_puzzle(), in_order(6), 9) is none
+}
+
+test "following the hints wins every level, in at most two moves for each tile" {
+  var game = Game(each(Level.all).puzzle())
+  while game.choose_hint() is some(spot) {
+    expect game.play(game.hint_for(spot) else panic("the hint has no move"))
+  }
+
+  expect game.is_won() and game.moves <= 2 * game.layout.size()
+}
+
+test "a hint finishes the player's own solution, and not the one that was dealt" {
+  // With the last tile turned right round, the dealt solution is 2 away, and another is 1 away.
+  layout = in_order(4).after(:turn(3, 2)).after(:turn(0, 1))
+  var game = Game.resume(square_puzzle(), layout, 0) else panic("it fits")
+  expect game.choose_hint() == 0 and game.hint_for(0) == :turn(0, 3)
+  expect game.hint_for(3) is none
 }

@@ -13,18 +13,21 @@ pub type Layout { pub readonly pieces: List<Piece> }
   claim has_each_tile_once(@pieces)
 
 fn has_each_tile_once(pieces: [Piece]) -> Bool {
-  claim result == every later in 0..pieces.size {
-    0 <= pieces[later].tile < pieces.size
-      and every earlier in 0..later { pieces[earlier].tile != pieces[later].tile }
+  claim result == every at in 0..pieces.size {
+    0 <= pieces[at].tile < pieces.size
+      and count_tile(pieces, at) > 0
+      and every earlier in 0..at { pieces[earlier].tile != pieces[at].tile }
   }
 
-  for later, piece in pieces {
-    if not (0 <= piece.tile < pieces.size) { return false }
-    if pieces[..later].any(earlier => earlier.tile == piece.tile) { return false }
+  for at, piece in pieces {
+    if not (0 <= piece.tile < pieces.size) or count_tile(pieces, at) == 0 { return false }
+    if pieces[..at].any(earlier => earlier.tile == piece.tile) { return false }
   }
 
   true
 }
+
+fn count_tile(pieces: [Piece], tile: Int) -> Int { pieces.count(piece => piece.tile == tile) }
 
 pub fn Layout.of(pieces: [Piece]) -> Layout? {
   claim (result is not none) == has_each_tile_once(pieces)
@@ -35,7 +38,14 @@ pub fn Layout.of(pieces: [Piece]) -> Layout? {
 
 pub fn Layout.size(self) -> Size { @pieces.size }
 
-pub fn Layout.spot_of(self, tile: Int) -> Int? { @pieces.find_where(piece => piece.tile == tile) }
+pub fn Layout.spot_of(self, tile: Int) -> Int {
+  require 0 <= tile < @size()
+  claim never panics
+  claim 0 <= result < @size() and @pieces[result].tile == tile
+
+  prove 0 <= @pieces[tile].tile and count_tile(@pieces, tile) > 0
+  @pieces.find_where(piece => piece.tile == tile) else panic("a layout has every tile")
+}
 
 // A move has to stay on the board, and has to change something.
 pub fn Layout.allows(self, move: Move) -> Bool {
@@ -57,7 +67,7 @@ pub fn Layout.after(self, move: Move) -> Layout {
     }
   }
 
-  var pieces = @pieces
+  var pieces = copy @pieces
   match move {
     :swap(one, other) => pieces.swap(one, other)
     :turn(spot, turns) => pieces[spot] = pieces[spot].turned(turns)

@@ -1,0 +1,99 @@
+// Looks for the solution that's nearest to the player's layout, so that a hint builds on their
+// work. Nothing here is trusted, since the game checks what's found.
+import ./animals { Creature, Half, join }
+import ./hints { gap }
+import ./layout { Layout, Piece, Turns }
+import ./puzzle { Puzzle }
+import ./shape { Edge, Side }
+
+// The page waits for the search, so it gives up after trying this many pieces.
+const max_tries = 400_000
+
+// Returns a solution that's less than `limit` from `layout`, and the nearest unless it gave up.
+pub fn nearer_solution(puzzle: Puzzle, layout: Layout, limit: Int) -> Layout? {
+  var search = Search.new(puzzle, layout)
+
+  // A short reach is quick to search, so a player who's nearly there is never let down by the
+  // limit.
+  var reach = 0
+  while reach < limit and search.best is none {
+    reach = min(reach + 5, limit)
+    search.bound = reach
+    search.fill_next_spot(0)
+  }
+
+  Layout.of(try search.best)
+}
+
+// It fills the spots in order, and backs up as soon as a seam makes something that isn't wanted.
+type Search {
+  puzzle: Puzzle,
+  from: Layout,
+  placed: List<Piece> = [],
+  is_used: List<Bool>,
+  // How many more seams may make each creature, or may make nothing.
+  allowance: Map<Creature?, Int>,
+  bound: Int = 0,
+  best: List<Piece>? = none,
+  tries: Int = 0,
+}
+
+fn Search.new(puzzle: Puzzle, from: Layout) -> Search {
+  var allowance = Map<Creature?, Int>()
+  for line in puzzle.census.lines { allowance[line.creature] = line.wanted }
+  allowance[none] = puzzle.set.shape.seams().size - puzzle.census.total()
+  Search { puzzle, from, is_used: List.filled(from.size(), false), allowance }
+}
+
+fn Search.fill_next_spot(edit self, distance: Int) {
+  spot = @placed.size
+  if spot == @from.size() {
+    @best = @placed
+    @bound = distance
+    return
+  }
+
+  current = @from.pieces[spot]
+  neighbors = @halves_touching(spot)
+  for piece in @free_pieces(current) {
+    further = distance + gap(current, piece)
+    if further >= @bound or @tries >= max_tries { continue }
+    @tries += 1
+    @try_piece(piece, neighbors, further)
+  }
+}
+
+fn Search.try_piece(edit self, piece: Piece, neighbors: [(Side, Half)], distance: Int) {
+  made = neighbors.map(((side, half)) => join(half, @puzzle.set.half_of(piece, side)))
+  if made.any(one => made.count(other => other == one) > (@allowance.get(one) else 0)) { return }
+
+  for one in made { @allowance[one] -= 1 }
+  @is_used[piece.tile] = true
+  @placed.push(piece)
+  @fill_next_spot(distance)
+  _ = @placed.pop()
+  @is_used[piece.tile] = false
+  for one in made { @allowance[one] += 1 }
+}
+
+// The halves that face this spot from above and from the left, where tiles have been placed.
+fn Search.halves_touching(self, spot: Int) -> List<(Side, Half)> {
+  [Side.top, Side.left].filter_map(side => {
+    edge = try @puzzle.set.shape.facing(Edge { spot, side })
+    (side, @puzzle.set.half_of(@placed[edge.spot], edge.side))
+  })
+}
+
+// Each unused tile in each of its turns, starting with the piece that the player has here.
+fn Search.free_pieces(self, current: Piece) -> List<Piece> {
+  var pieces = List<Piece>()
+  for offset in 0..@is_used.size {
+    tile = (current.tile + offset) % @is_used.size
+    if @is_used[tile] { continue }
+    for turns in 0..4 {
+      pieces.push(Piece { tile, turns: current.turns }.turned(turns))
+    }
+  }
+
+  pieces
+}

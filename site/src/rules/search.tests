@@ -1,0 +1,41 @@
+import /site/src/levels { Level }
+import ./hints { distance }
+import ./layout { Move }
+
+// Every arrangement of the tiles, with no cleverness.
+fn all_layouts(size: Int) -> List<Layout> {
+  var partial: List<List<Piece>> = [[]]
+  for _ in 0..size {
+    var longer = List<List<Piece>>()
+    for pieces in partial {
+      for tile in 0..size {
+        if pieces.any(piece => piece.tile == tile) { continue }
+        for turns in 0..4 { longer.push(pieces + [Piece { tile, turns }]) }
+      }
+    }
+
+    partial = longer
+  }
+
+  partial.filter_map(pieces => Layout.of(pieces))
+}
+
+test "on a small board, the search finds a solution as near as trying everything does" {
+  puzzle = each(Level.lane, Level.farmyard, Level.pond, Level.hayloft).puzzle()
+  layouts = all_layouts(puzzle.start.size())
+  solutions = layouts.filter(layout => puzzle.is_solved_by(layout))
+  for at in 0..layouts.size by 97 {
+    layout = layouts[at]
+    nearest = solutions.map(solution => distance(layout, solution)).min() else panic("no solution")
+    found = nearer_solution(puzzle, layout, 99) else panic("nothing was found")
+    expect puzzle.is_solved_by(found) and distance(layout, found) == nearest
+    expect nearer_solution(puzzle, layout, nearest) is none
+  }
+}
+
+test "on the largest board, a solution that's one swap away is found" {
+  puzzle = Level.green.puzzle()
+  layout = puzzle.solution.after(:swap(each(0..11), 11))
+  found = nearer_solution(puzzle, layout, 99) else panic("nothing was found")
+  expect puzzle.is_solved_by(found) and distance(layout, found) <= 4
+}
