@@ -1,9 +1,18 @@
 @import "stet/look";
+@import "./styles/page.css";
 @import "./styles/animals.css";
+@import "./styles/board.css";
 
 @palette { color: #c8402f; gray: warm }
 
 :root {
   --ink: #3d2b2e;
+  --soft-ink: #6b5558;
   --red: #d9483b;
+  --dark-red: #ab2f24;
+  --green: #2c7340;
+  --paper: #fffaf0;
+  --radius: 12px;
+  --font-size: 16px;
+  --font-heading: "Iowan Old Style", "Palatino Linotype", Palatino, Georgia, "DejaVu Serif", serif;
 }

@@ -1,18 +1,12 @@
-import ./art/figures { Portrait }
-import ./rules/animals { Animal, Creature }
+import ./art/village { Village }
+import ./views/board { Board }
 
 view Page() {
-  <main class="light">
-    <h1>"After the Great Sneeze"</h1>
-    for shift in 0..2 {
-      <div style.display="flex">
-        for at, head in Animal.all key head {
-          <Portrait
-            creature={Creature { head, body: Animal.all[(at + shift) % 6] }}
-            is_awake={shift == 0}
-          />
-        }
-      </div>
-    }
-  </main>
+  <div class="page light">
+    <Village/>
+    <header class="masthead"><h1>"After the Great " <em>"Sneeze"</em></h1></header>
+    <main class="table">
+      <section class="play-area" aria-label="Board"><Board/></section>
+    </main>
+  </div>
 }

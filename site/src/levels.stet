@@ -1,5 +1,6 @@
 // The walk through the village. Each stop has a census that's written here, and tiles that are
-// dealt from its seed.
+// dealt from its seed. The seeds were chosen by estimating how many solutions each gives, so that
+// the walk gets harder gradually.
 import ./rules/animals { Animal, Creature }
 import ./rules/census { Census, Line }
 import ./rules/dealer
@@ -8,17 +9,17 @@ import ./rules/shape { Shape }
 
 pub table Level | title: Str          | columns: Int | rows: Int | seed: Int {
   gate          | "The Garden Gate"   | 2            | 1         | 1
-  lane          | "Pepper Lane"       | 3            | 1         | 1
+  lane          | "Pepper Lane"       | 3            | 1         | 7
   farmyard      | "The Farmyard"      | 2            | 2         | 1
-  pond          | "The Duckless Pond" | 2            | 2         | 1
-  hayloft       | "The Hayloft"       | 2            | 2         | 1
-  bakery        | "The Bakery"        | 3            | 2         | 1
+  pond          | "The Duckless Pond" | 2            | 2         | 4
+  hayloft       | "The Hayloft"       | 2            | 2         | 2
+  bakery        | "The Bakery"        | 3            | 2         | 4
   library       | "The Library"       | 3            | 2         | 1
-  mill          | "The Old Mill"      | 3            | 2         | 1
-  school        | "The Schoolhouse"   | 3            | 3         | 1
-  market        | "Market Square"     | 3            | 3         | 1
-  hall          | "The Town Hall"     | 3            | 3         | 1
-  green         | "The Village Green" | 4            | 3         | 1
+  mill          | "The Old Mill"      | 3            | 2         | 6
+  school        | "The Schoolhouse"   | 3            | 3         | 7
+  market        | "Market Square"     | 3            | 3         | 3
+  hall          | "The Town Hall"     | 3            | 3         | 6
+  green         | "The Village Green" | 4            | 3         | 23
 }
 
 pub fn Level.number(self) -> Int { Int(self) + 1 }

@@ -29,3 +29,19 @@
 
 .eye-open, .awake .eye-shut { display: none }
 .awake .eye-open { display: inline }
+
+/* A creature stretches as it wakes, and again now and then. `--pace` keeps them out of step. */
+.awake { --nap: calc(9s + var(--pace, 0) * 1.3s) }
+.awake .eye-open { animation: blink calc(var(--nap) / 2.6) 0.2s infinite }
+.rim.awake .half { animation: stretch var(--nap) 0.25s infinite }
+.rim.awake .arm { animation: reach var(--nap) 0.25s infinite }
+.rim.awake .tail { animation: wag var(--nap) 0.25s infinite }
+
+@keyframes blink { 0%, 6%, 26%, 32%, 100% { scale: 1 1 } 3%, 29% { scale: 1.1 0.08 } }
+@keyframes stretch { 0%, 13%, 100% { scale: 1 1 } 4%, 7% { scale: 0.93 1.16 } 10% { scale: 1.05 0.95 } }
+@keyframes reach { 0%, 12%, 100% { rotate: 0deg } 4%, 7% { rotate: -48deg } }
+@keyframes wag { 0%, 14%, 100% { rotate: 0deg } 3%, 9% { rotate: 12deg } 6%, 12% { rotate: -12deg } }
+
+@media (prefers-reduced-motion: reduce) {
+  *, ::before, ::after { animation: none !important; transition: none !important }
+}

@@ -1,0 +1,60 @@
+/* The tiles lie on a spotted handkerchief, which is as large as the window has room for. */
+.cloth-mat {
+  --hem: clamp(9px, 1.8vw, 22px);
+  --tile: clamp(96px, (100dvh - 250px) / var(--rows), 330px);
+  width: min(100%, var(--tile) * var(--columns) + 2 * var(--hem));
+  padding: var(--hem);
+  border-radius: calc(var(--hem) + 12px);
+  background:
+    radial-gradient(#fff 17%, transparent 20%) 0 0 / 22px 22px,
+    radial-gradient(#fff 17%, transparent 20%) 11px 11px / 22px 22px,
+    var(--red);
+  box-shadow: 0 0 0 2px var(--dark-red), 0 14px 26px -8px #2b4a2a80;
+}
+
+.board {
+  position: relative;
+  aspect-ratio: var(--columns) / var(--rows);
+  border-radius: 14px;
+  background: #8a4a3c;
+  box-shadow: 0 0 0 3px #8a4a3c;
+  user-select: none;
+  -webkit-user-select: none;
+}
+
+.tile {
+  position: absolute;
+  inset: 0 auto auto 0;
+  display: block;
+  width: calc(100% / var(--columns));
+  height: calc(100% / var(--rows));
+  padding: 0;
+  border-radius: 8%;
+  background: none;
+  translate: calc(var(--column) * 100%) calc(var(--row) * 100%);
+  transition: translate 0.26s cubic-bezier(0.3, 0.9, 0.4, 1);
+  cursor: pointer;
+  -webkit-tap-highlight-color: transparent;
+}
+
+.tile > svg {
+  display: block;
+  width: 100%;
+  height: 100%;
+  overflow: visible;
+  pointer-events: none;
+  transition: rotate 0.26s cubic-bezier(0.3, 1.25, 0.5, 1), scale 0.15s;
+}
+
+.tile:hover, .tile:focus { z-index: 1 }
+.card-face { fill: #fdf0d2; stroke: #e2c795; stroke-width: 1.5 }
+.tile:hover .card-face { fill: #fff7e2 }
+.stitches { stroke: #e6cfa2; stroke-width: 2; stroke-dasharray: 5 6; stroke-linecap: round }
+.rivet { fill: #e6cfa2 }
+
+.halo { fill: #c5ecc4; stroke: #57a865; stroke-width: 2.5; animation: appear 0.3s 0.15s backwards }
+.unwanted .halo { fill: #ffd3c4; stroke: var(--red); stroke-dasharray: 7 6 }
+.rim .handkerchief { animation: pop 0.3s 0.2s backwards }
+
+@keyframes appear { from { opacity: 0 } }
+@keyframes pop { from { scale: 0 } 70% { scale: 1.2 } }
