@@ -2,6 +2,7 @@
 @import "./styles/page.css";
 @import "./styles/animals.css";
 @import "./styles/board.css";
+@import "./styles/census.css";
 
 @palette { color: #c8402f; gray: warm }
 

@@ -4,3 +4,9 @@ import test_tabs { BrowserTab, css }
 pub fn spot(number: Int) -> Text { css("#spot-{number}") }
 
 pub fn tile_label(tab: BrowserTab, number: Int) -> Text { tab.name_of(spot(number)) }
+
+// Each line of the census, as in "2 owl-headed pigs: 1 to find".
+pub fn census_lines(tab: BrowserTab) -> List<Text> {
+  (wishes, counts) = (tab.texts(css(".entry b")), tab.texts(css(".entry small")))
+  List.filled_by(wishes.size, at => "{wishes[at]}: {counts[at]}")
+}

@@ -1,0 +1,30 @@
+import test_tabs { css, open_tab }
+import /site/src/player { census_lines, spot }
+
+with test_tabs
+
+test "the census names the stray that the first board opens with" {
+  tab = open_tab("/")
+  expect census_lines(tab) == [
+    "1 owl-headed pig: 1 to find",
+    "No fish-headed cats: None in sight",
+    "Nobody else: 1 stray fish-headed pig",
+  ]
+  expect tab.texts(css(".mark")) == ["0/1", "", "+1"]
+  expect tab.texts(css(".found")) == ["0 of 1 found"]
+  expect tab.count(css(".entry:first-child .head.owl")) == 1
+  expect tab.count(css(".entry:first-child .body.pig")) == 1
+}
+
+test "the census follows the board" {
+  tab = open_tab("/")
+  tab.click(spot(1))
+  expect census_lines(tab)[2] == "Nobody else: None in sight"
+  tab.right_click(spot(0))
+  expect census_lines(tab)[2] == "Nobody else: 1 stray owl-headed cat"
+}
+
+test "progress is put in words" {
+  expect [progress(1, 3), progress(3, 3), progress(5, 3), progress(0, 0), progress(1, 0)]
+    == ["2 to find", "All present", "2 too many", "None in sight", "1 too many"]
+}
