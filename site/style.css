@@ -3,6 +3,7 @@
 @import "./styles/animals.css";
 @import "./styles/board.css";
 @import "./styles/census.css";
+@import "./styles/controls.css";
 
 @palette { color: #c8402f; gray: warm }
 

@@ -6,9 +6,35 @@ import ./rules/layout { Move }
 pub var level = Level.gate
 pub var game = Game(@level.puzzle())
 
+// Dragging always swaps. This says what a tap does, for those who can't drag or would rather not.
+pub type Tool = turn | swap
+pub var tool = Tool.turn
+
+// The spot whose tile is waiting for another to swap with.
+pub var picked: Int? = none
+
 pub live shape = @game.puzzle.set.shape
 pub live census = @game.puzzle.census
 pub live made = @game.creatures()
 pub live is_won = @game.is_won()
 
-pub fn make(move: Move) { _ = @game.play(move) }
+pub fn make(move: Move) {
+  @picked = none
+  _ = @game.play(move)
+}
+
+pub fn tap(spot: Int) {
+  if @tool == :swap or @picked is not none { pick(spot) } else { make(:turn(spot, 1)) }
+}
+
+// Picks a tile up, or swaps it with the one that's been picked. Picking it twice puts it down.
+pub fn pick(spot: Int) {
+  if @picked is some(first) { make(:swap(first, spot)) } else if not @is_won { @picked = spot }
+}
+
+pub fn put_down() { @picked = none }
+
+pub fn use_tool(chosen: Tool) {
+  @tool = chosen
+  put_down()
+}

@@ -10,3 +10,14 @@ pub fn census_lines(tab: BrowserTab) -> List<Text> {
   (wishes, counts) = (tab.texts(css(".entry b")), tab.texts(css(".entry small")))
   List.filled_by(wishes.size, at => "{wishes[at]}: {counts[at]}")
 }
+
+// These two are about the first level.
+pub fn is_at_start(tab: BrowserTab) -> Bool {
+  tile_label(tab, 0).ends_with("bottom owl head, left pig head")
+    and tile_label(tab, 1).contains("top owl head, right fish body")
+}
+
+pub fn is_swapped(tab: BrowserTab) -> Bool {
+  tile_label(tab, 1).contains("bottom owl head, left pig head")
+    and tile_label(tab, 0).contains("top owl head, right fish body")
+}

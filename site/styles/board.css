@@ -31,7 +31,8 @@
   padding: 0;
   border-radius: 8%;
   background: none;
-  translate: calc(var(--column) * 100%) calc(var(--row) * 100%);
+  translate: calc(var(--column) * 100% + var(--dx, 0px)) calc(var(--row) * 100% + var(--dy, 0px));
+  touch-action: none;
   transition: translate 0.26s cubic-bezier(0.3, 0.9, 0.4, 1);
   cursor: pointer;
   -webkit-tap-highlight-color: transparent;
@@ -51,6 +52,12 @@
 .tile:hover .card-face { fill: #fff7e2 }
 .stitches { stroke: #e6cfa2; stroke-width: 2; stroke-dasharray: 5 6; stroke-linecap: round }
 .rivet { fill: #e6cfa2 }
+
+.tile.lifted { z-index: 3; transition: none; cursor: grabbing }
+.tile.picked { z-index: 2 }
+.tile:is(.lifted, .picked) > svg { scale: 1.06; filter: drop-shadow(0 8px 8px #3d2b2e80) }
+.tile.target > svg { scale: 0.88 }
+.tile:is(.picked, .target) .card-face { fill: #e6f3ff; stroke: #2c83c4; stroke-width: 5 }
 
 .halo { fill: #c5ecc4; stroke: #57a865; stroke-width: 2.5; animation: appear 0.3s 0.15s backwards }
 .unwanted .halo { fill: #ffd3c4; stroke: var(--red); stroke-dasharray: 7 6 }

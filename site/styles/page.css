@@ -1,4 +1,6 @@
-body { color: var(--ink); background: #d8eef5 }
+body { background: #93c87c }
+h1, h2, h3, p { margin: 0 }
+h1, h2 { font-family: var(--font-heading); font-weight: 700 }
 
 .page {
   position: relative;
@@ -6,6 +8,7 @@ body { color: var(--ink); background: #d8eef5 }
   display: grid;
   grid-template: auto 1fr / minmax(0, 1fr);
   min-height: 100dvh;
+  color: var(--ink);
   overflow: clip;
   background: linear-gradient(#c4e6f5, #eef7ee 70%);
 }

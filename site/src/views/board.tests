@@ -1,5 +1,5 @@
-import test_tabs { css, open_tab }
-import /site/src/player { spot, tile_label }
+import test_tabs { css, open_tab, wait }
+import /site/src/player { is_at_start, is_swapped, spot, tile_label }
 
 with test_tabs
 
@@ -35,4 +35,63 @@ test "a tile spins on past a whole turn, and doesn't unwind" {
   expect (tab.attribute(css("#spot-0 > svg"), "style") else "").contains("450deg")
   tab.right_click(spot(0))
   expect (tab.attribute(css("#spot-0 > svg"), "style") else "").contains("360deg")
+}
+
+test "dragging a tile onto another swaps them, and turns neither" {
+  tab = open_tab("/")
+  tab.point_at(css("#board"), 100.0, 100.0)
+  tab.pointer_down()
+  tab.point_at(css("#board"), 500.0, 120.0)
+  expect tab.count(css("#spot-0.lifted")) == 1 and tab.count(css("#spot-1.target")) == 1
+  tab.pointer_up()
+  expect is_swapped(tab) and tab.count(css(".lifted, .target")) == 0
+}
+
+test "a tile that's dropped where it began, or off the board, goes back unturned" {
+  tab = open_tab("/")
+  tab.point_at(css("#board"), 100.0, 100.0)
+  tab.pointer_down()
+  (x, y) = each((160.0, 130.0), (500.0, -60.0), (-30.0, 100.0))
+  tab.point_at(css("#board"), x, y)
+  tab.pointer_up()
+  expect is_at_start(tab) and tab.count(css(".lifted")) == 0
+}
+
+test "Escape abandons a drag" {
+  tab = open_tab("/")
+  tab.point_at(css("#board"), 100.0, 100.0)
+  tab.pointer_down()
+  tab.point_at(css("#board"), 500.0, 100.0)
+  tab.press("escape")
+  tab.pointer_up()
+  expect is_at_start(tab) and tab.count(css(".lifted")) == 0
+}
+
+test "a finger drags at once, and a touch that's interrupted changes nothing" {
+  tab = open_tab("/")
+  tab.finger_down(css("#board"), 100.0, 100.0)
+  tab.finger_move(css("#board"), 500.0, 100.0)
+  tab.cancel_touch()
+  expect is_at_start(tab) and tab.count(css(".lifted")) == 0
+
+  wait(1s)
+  tab.finger_down(css("#board"), 100.0, 100.0)
+  tab.finger_move(css("#board"), 500.0, 100.0)
+  tab.finger_up()
+  expect is_swapped(tab)
+}
+
+test "a finger's tap turns a tile" {
+  tab = open_tab("/")
+  tab.tap(spot(1))
+  expect tile_label(tab, 1).contains("top fish head")
+}
+
+test "a click that slips a little still turns the tile" {
+  tab = open_tab("/")
+  tab.point_at(css("#board"), 500.0, 100.0)
+  tab.pointer_down()
+  tab.point_at(css("#board"), 508.0, 103.0)
+  tab.pointer_up()
+  expect tile_label(tab, 1).contains("top fish head")
 }

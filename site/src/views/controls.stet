@@ -1,0 +1,25 @@
+// The line of advice and the buttons below the board.
+import icons { Icon }
+import /site/src/play
+
+pub view Controls() {
+  <p class="advice" role="status">{advice()}</p>
+  <div class="controls">
+    <div class="tools" role="group" aria-label="What a tap does">
+      <button aria-pressed={play.tool == :turn} on.click={play.use_tool(:turn)}>
+        <Icon name={icons.rotate_cw}/>"Turn"
+      </button>
+      <button aria-pressed={play.tool == :swap} on.click={play.use_tool(:swap)}>
+        <Icon name={icons.arrow_left_right}/>"Swap"
+      </button>
+    </div>
+  </div>
+}
+
+fn advice() -> Text {
+  if play.picked is not none { return "Now choose the tile to swap it with." }
+  match play.tool {
+    :turn => "Tap a tile to turn it. Drag it onto another to swap."
+    :swap => "Tap two tiles to swap them."
+  }
+}

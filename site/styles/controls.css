@@ -1,0 +1,34 @@
+.page button:not(.plain) {
+  min-height: 2.6rem;
+  border: 2px solid var(--ink);
+  border-radius: 999px;
+  color: var(--ink);
+  background: var(--paper);
+  box-shadow: 0 3px 0 #3d2b2e40;
+  font-size: 0.95rem;
+  font-weight: 700;
+}
+
+.page button:not(.plain):hover { background: #ffeec2 }
+.page button:not(.plain):active { translate: 0 2px; box-shadow: none }
+.page button:not(.plain):disabled { opacity: 0.5; background: var(--paper); box-shadow: none }
+.page button:not(.plain).primary { color: #fff; background: #c8402f }
+.page button:not(.plain).primary:hover { background: var(--dark-red) }
+
+.controls { display: flex; flex-wrap: wrap; justify-content: center; gap: 0.5rem }
+.tools { display: flex }
+.page .tools button:first-child { border-radius: 999px 0 0 999px }
+.page .tools button:last-child { border-radius: 0 999px 999px 0; border-left: none }
+.page .tools button[aria-pressed="true"] { color: var(--paper); background: var(--ink) }
+
+.advice {
+  display: grid;
+  place-items: center;
+  min-height: 2rem;
+  padding: 0.2rem 1rem;
+  border-radius: 1rem;
+  background: #fffaf0d9;
+  font-size: 0.95rem;
+  line-height: 1.25;
+  text-align: center;
+}
