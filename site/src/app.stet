@@ -1,12 +1,19 @@
+import widgets/shortcuts { Listener }
 import ./art/village { Village }
 import ./levels { Level, story }
 import ./play
 import ./views/board { Board }
 import ./views/census { CensusList }
 import ./views/controls { Controls }
+import ./views/keys
 
 view Page() {
-  <div class="page light">
+  var listener = Listener()
+
+  <div
+    class="page light"
+    on.keydown={if @listener.press(event, keys.game_keys) is some(key) { keys.press_anywhere(key) }}
+  >
     <Village/>
     <header class="masthead"><h1>"After the Great " <em>"Sneeze"</em></h1></header>
     <main class="table">

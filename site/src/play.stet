@@ -1,10 +1,12 @@
 // The game that's on the table, and what the player can do to it.
+import extra/undo { History }
 import ./levels { Level }
 import ./rules/game { Game }
 import ./rules/layout { Move }
 
 pub var level = Level.gate
 pub var game = Game(@level.puzzle())
+var history = History<Game>.new()
 
 // Dragging always swaps. This says what a tap does, for those who can't drag or would rather not.
 pub type Tool = turn | swap
@@ -17,10 +19,30 @@ pub live shape = @game.puzzle.set.shape
 pub live census = @game.puzzle.census
 pub live made = @game.creatures()
 pub live is_won = @game.is_won()
+pub live can_undo = @history.can_undo() and not @is_won
+pub live can_start_over = @game.moves > 0
 
 pub fn make(move: Move) {
-  @picked = none
-  _ = @game.play(move)
+  put_down()
+  before = @game
+  if @game.play(move) { @history.record(before) }
+}
+
+pub fn undo() {
+  put_down()
+  if @can_undo { @history.undo(edit @game) }
+}
+
+pub fn redo() {
+  put_down()
+  if not @is_won { @history.redo(edit @game) }
+}
+
+// This is a step like any other, so Undo takes it back.
+pub fn start_over() {
+  put_down()
+  @history.record(@game)
+  @game = Game(@game.puzzle)
 }
 
 pub fn tap(spot: Int) {

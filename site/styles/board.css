@@ -48,6 +48,7 @@
 }
 
 .tile:hover, .tile:focus { z-index: 1 }
+.tile:focus-visible { outline: 4px solid #1f5fa8; outline-offset: -4px }
 .card-face { fill: #fdf0d2; stroke: #e2c795; stroke-width: 1.5 }
 .tile:hover .card-face { fill: #fff7e2 }
 .stitches { stroke: #e6cfa2; stroke-width: 2; stroke-dasharray: 5 6; stroke-linecap: round }

@@ -1,8 +1,10 @@
 // The tiles, and the ways to handle them.
 import page
 import extra/sortable/dragging { Point }
+import widgets/shortcuts { Listener }
 import /site/src/play
 import ./faces { Face, faces_of }
+import ./keys
 import ./tile { TilePicture }
 
 // A press that slips by fewer pixels than this is still a tap.
@@ -17,6 +19,10 @@ pub view Board() {
 
   // The browser sends a click at the end of a drag, which mustn't turn the tile.
   var has_dragged = false
+
+  // Tab stops at just this tile, and the arrow keys reach the rest.
+  var current_tile = play.game.layout.pieces[0].tile
+  var listener = Listener()
 
   live faces = faces_of(play.game)
   live drag = dragging.drag<Int>(
@@ -42,7 +48,11 @@ pub view Board() {
 
   fn click(spot: Int, event: PointerEvent) {
     is_from_keyboard = event.click_count == 0
-    if is_from_keyboard or not @has_dragged { play.tap(spot) }
+    if is_from_keyboard or not @has_dragged {
+      play.tap(spot)
+      keys.focus_spot(spot)
+    }
+
     @has_dragged = false
   }
 
@@ -76,6 +86,13 @@ pub view Board() {
         <TileButton
           face={face}
           carry={@carry}
+          tabindex={if face.tile == @current_tile { 0 } else { -1 }}
+          on.focus={@current_tile = face.tile}
+          on.keydown={
+            if @listener.press(event, keys.tile_keys) is some(key) {
+              keys.press_on_tile(key, face.spot)
+            }
+          }
           on.pointerdown={press(face.tile, event)}
           on.click={click(face.spot, event)}
           on.contextmenu.prevent={right_click(face.spot)}

@@ -13,6 +13,12 @@ pub view Controls() {
         <Icon name={icons.arrow_left_right}/>"Swap"
       </button>
     </div>
+    <button disabled={not play.can_undo} on.click={play.undo()}>
+      <Icon name={icons.undo_2}/><span class="label">"Undo"</span>
+    </button>
+    <button disabled={not play.can_start_over} on.click={play.start_over()}>
+      <Icon name={icons.wind}/><span class="label">"Start over"</span>
+    </button>
   </div>
 }
 

@@ -1,0 +1,47 @@
+// The keyboard. These lists feed both the handlers and the help.
+import widgets/shortcuts { Command }
+import /site/src/play
+import /site/src/rules/shape { Edge, Side }
+
+pub type TileKey = go(Side) | turn | turn_back | pick
+
+pub type GameKey = put_down | undo | redo
+
+pub const tile_keys: List<Command<TileKey>> = [
+  Command { id: :go(:top), label: "Go up", keys: "up" },
+  Command { id: :go(:bottom), label: "Go down", keys: "down" },
+  Command { id: :go(:left), label: "Go left", keys: "left" },
+  Command { id: :go(:right), label: "Go right", keys: "right" },
+  Command { id: :turn, label: "Turn the tile", keys: "r" },
+  Command { id: :turn_back, label: "Turn it back", keys: "shift+r" },
+  Command { id: :pick, label: "Pick up, or swap", keys: "s" },
+]
+
+pub const game_keys: List<Command<GameKey>> = [
+  Command { id: :put_down, label: "Put it down", keys: "escape" },
+  Command { id: :undo, label: "Undo", keys: "mod+z" },
+  Command { id: :redo, label: "Redo", keys: "mod+shift+z" },
+]
+
+pub fn press_on_tile(key: TileKey, spot: Int) {
+  match key {
+    :go(side) => if play.shape.facing(Edge { spot, side }) is some(next) { focus_spot(next.spot) }
+    :turn => play.make(:turn(spot, 1))
+    :turn_back => play.make(:turn(spot, 3))
+    :pick => {
+      play.pick(spot)
+      focus_spot(spot)
+    }
+  }
+}
+
+pub fn press_anywhere(key: GameKey) {
+  match key {
+    :put_down => play.put_down()
+    :undo => play.undo()
+    :redo => play.redo()
+  }
+}
+
+// The focus would otherwise travel with a tile that's swapped away.
+pub fn focus_spot(spot: Int) { Window.focus("spot-{spot}") }

@@ -1,0 +1,48 @@
+import test_tabs { css, open_tab }
+import /site/src/player { is_at_start, is_swapped, spot, tile_label }
+
+with test_tabs
+
+test "the arrows move between tiles and stop at the rim" {
+  tab = open_tab("/")
+  tab.press_in(spot(0), "left")
+  expect tab.is_focused(spot(0))
+  tab.press("right")
+  tab.press("right")
+  tab.press("down")
+  expect tab.is_focused(spot(1))
+  expect tab.count(css(".tile[tabindex='0']")) == 1 and tab.attribute(spot(1), "tabindex") == "0"
+}
+
+test "R or Enter turns a tile, and Shift+R turns it back" {
+  tab = open_tab("/")
+  tab.press_in(spot(1), each("r", "enter"))
+  expect tile_label(tab, 1).contains("top fish head")
+  tab.press("shift+r")
+  expect is_at_start(tab)
+}
+
+test "S picks a tile up to swap, and the focus stays where it was" {
+  tab = open_tab("/")
+  tab.press_in(spot(0), "s")
+  tab.press("right")
+  tab.press(each("s", "enter"))
+  expect is_swapped(tab) and tab.is_focused(spot(1))
+}
+
+test "Escape puts a picked tile down" {
+  tab = open_tab("/")
+  tab.press_in(spot(0), "s")
+  expect tab.count(css(".picked")) == 1
+  tab.press("escape")
+  expect tab.count(css(".picked")) == 0 and is_at_start(tab)
+}
+
+test "the keys undo and redo" {
+  tab = open_tab("/")
+  tab.click(spot(1))
+  tab.press("ctrl+z")
+  expect is_at_start(tab)
+  tab.press("ctrl+shift+z")
+  expect tile_label(tab, 1).contains("top fish head")
+}
