@@ -15,34 +15,53 @@ pub var tool = Tool.turn
 // The spot whose tile is waiting for another to swap with.
 pub var picked: Int? = none
 
+// One hint is about one spot, and lasts until the right tile lies there the right way round.
+var hinted_spot: Int? = none
+pub var hints_used = 0
+
 pub live shape = @game.puzzle.set.shape
 pub live census = @game.puzzle.census
 pub live made = @game.creatures()
 pub live is_won = @game.is_won()
 pub live can_undo = @history.can_undo() and not @is_won
 pub live can_start_over = @game.moves > 0
+pub live hint: Move? = if @hinted_spot is some(spot) { @game.hint_for(spot) } else { none }
 
 pub fn make(move: Move) {
   put_down()
   before = @game
   if @game.play(move) { @history.record(before) }
+  if @hint is none or @is_won { @hinted_spot = none }
 }
 
 pub fn undo() {
-  put_down()
+  clear_marks()
   if @can_undo { @history.undo(edit @game) }
 }
 
 pub fn redo() {
-  put_down()
+  clear_marks()
   if not @is_won { @history.redo(edit @game) }
 }
 
 // This is a step like any other, so Undo takes it back.
 pub fn start_over() {
-  put_down()
+  clear_marks()
   @history.record(@game)
   @game = Game(@game.puzzle)
+}
+
+// Shows a hint, or makes its move if one is showing.
+pub fn help() {
+  if @hint is some(move) { return make(move) }
+  put_down()
+  @hinted_spot = @game.choose_hint()
+  if @hinted_spot is not none { @hints_used += 1 }
+}
+
+fn clear_marks() {
+  put_down()
+  @hinted_spot = none
 }
 
 pub fn tap(spot: Int) {

@@ -66,3 +66,14 @@
 
 @keyframes appear { from { opacity: 0 } }
 @keyframes pop { from { scale: 0 } 70% { scale: 1.2 } }
+
+.hint { position: absolute; z-index: 2; inset: 0; width: 100%; height: 100%; pointer-events: none }
+.hint path { fill: none; stroke-linecap: round; stroke-linejoin: round }
+.hint text { fill: var(--ink); font: 700 17px var(--font-sans); text-anchor: middle }
+.hint-frame { fill: none; stroke: #ffb400; stroke-width: 7; animation: glow 0.9s infinite alternate }
+.hint-badge { fill: #ffd24a; stroke: var(--ink); stroke-width: 2.5 }
+.hint-arrow { stroke: var(--ink); stroke-width: 3 }
+.hint-trail { stroke: #ffd24a; stroke-width: 11 }
+.hint-dots { stroke: var(--ink); stroke-width: 4; stroke-dasharray: 0 10 }
+
+@keyframes glow { to { opacity: 0.45 } }

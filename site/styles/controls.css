@@ -32,3 +32,6 @@
   line-height: 1.25;
   text-align: center;
 }
+
+.page button:not(.plain).hint-button { min-width: 6.2rem; background: #ffd24a }
+.page button:not(.plain).hint-button:hover { background: #ffc41f }

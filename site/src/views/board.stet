@@ -4,6 +4,7 @@ import extra/sortable/dragging { Point }
 import widgets/shortcuts { Listener }
 import /site/src/play
 import ./faces { Face, faces_of }
+import ./hint { HintMarks }
 import ./keys
 import ./tile { TilePicture }
 
@@ -98,6 +99,7 @@ pub view Board() {
           on.contextmenu.prevent={right_click(face.spot)}
         />
       }
+      if play.hint is some(move) { <HintMarks move={move} shape={play.shape}/> }
     </div>
   </div>
 }

@@ -1,6 +1,7 @@
 // The line of advice and the buttons below the board.
 import icons { Icon }
 import /site/src/play
+import ./hint { describe_hint }
 
 pub view Controls() {
   <p class="advice" role="status">{advice()}</p>
@@ -19,11 +20,16 @@ pub view Controls() {
     <button disabled={not play.can_start_over} on.click={play.start_over()}>
       <Icon name={icons.wind}/><span class="label">"Start over"</span>
     </button>
+    <button class="hint-button" disabled={play.is_won} on.click={play.help()}>
+      <Icon name={icons.lightbulb}/>
+      if play.hint is none { "Hint" } else { "Do it" }
+    </button>
   </div>
 }
 
 fn advice() -> Text {
   if play.picked is not none { return "Now choose the tile to swap it with." }
+  if play.hint is some(move) { return describe_hint(move, play.shape) }
   match play.tool {
     :turn => "Tap a tile to turn it. Drag it onto another to swap."
     :swap => "Tap two tiles to swap them."

@@ -5,7 +5,7 @@ import /site/src/rules/shape { Edge, Side }
 
 pub type TileKey = go(Side) | turn | turn_back | pick
 
-pub type GameKey = put_down | undo | redo
+pub type GameKey = put_down | hint | undo | redo
 
 pub const tile_keys: List<Command<TileKey>> = [
   Command { id: :go(:top), label: "Go up", keys: "up" },
@@ -19,6 +19,7 @@ pub const tile_keys: List<Command<TileKey>> = [
 
 pub const game_keys: List<Command<GameKey>> = [
   Command { id: :put_down, label: "Put it down", keys: "escape" },
+  Command { id: :hint, label: "Hint, or do it", keys: "h" },
   Command { id: :undo, label: "Undo", keys: "mod+z" },
   Command { id: :redo, label: "Redo", keys: "mod+shift+z" },
 ]
@@ -38,6 +39,7 @@ pub fn press_on_tile(key: TileKey, spot: Int) {
 pub fn press_anywhere(key: GameKey) {
   match key {
     :put_down => play.put_down()
+    :hint => play.help()
     :undo => play.undo()
     :redo => play.redo()
   }

@@ -1,0 +1,36 @@
+import test_tabs { css, open_tab }
+import /site/src/player { census_lines, is_at_start, spot }
+
+test "a hint names its tiles by row and column" {
+  shape = Shape { columns: 3, rows: 2 }
+  expect describe_hint(:swap(5, 1), shape) == "Swap row 2, column 3 with row 1, column 2."
+  expect describe_hint(:turn(3, 2), shape) == "Turn the tile at row 2, column 1 twice."
+}
+
+test "a hint marks a tile, and counts down as the player follows it" with test_tabs {
+  tab = open_tab("/")
+  tab.click("Hint")
+  expect is_at_start(tab)
+  expect tab.texts(css(".advice")) == ["Turn the tile at row 1, column 2 three times."]
+  expect tab.attribute(css(".hint-marker"), "transform") == "translate(300 100)"
+  tab.click(spot(1))
+  expect tab.texts(css(".advice")) == ["Turn the tile at row 1, column 2 twice."]
+  for _ in 0..2 { tab.click(spot(1)) }
+  expect census_lines(tab)[0] == "1 owl-headed pig: All present" and tab.count(css(".hint")) == 0
+}
+
+test "Do it makes the hint's move" with test_tabs {
+  tab = open_tab("/")
+  tab.press("h")
+  tab.click("Do it")
+  expect census_lines(tab)[0] == "1 owl-headed pig: All present"
+}
+
+test "Undo takes a hint away" with test_tabs {
+  tab = open_tab("/")
+  tab.click(spot(1))
+  tab.click("Hint")
+  expect tab.count(css(".hint")) == 1
+  tab.click("Undo")
+  expect tab.count(css(".hint")) == 0 and tab.is_enabled("Hint")
+}
