@@ -40,10 +40,3 @@ fn invent_census(strength: Strength, seed: u32) -> Census {
   lines.push(Line { creature: Creature { head: heads[0], body: bodies[1] }, wanted: 0 })
   Census.of(lines) else panic("a creature was listed twice")
 }
-
-pub fn Choice.title(self) -> Str {
-  match self {
-    :stop(level) => level.title
-    :fresh(strength, _) => strength.title
-  }
-}

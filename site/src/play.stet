@@ -1,11 +1,16 @@
 // The game that's on the table, and what the player can do to it.
+import storage
 import extra/undo { History }
-import ./levels { Level }
+import ./choices { Choice, Strength }
+import ./progress { Progress }
 import ./rules/game { Game }
 import ./rules/layout { Move }
 
-pub var level = Level.gate
-pub var game = Game(@level.puzzle())
+live saved = storage.slot("progress", Progress {})
+pub live progress = @saved.value
+
+pub var choice = @progress.current
+pub var game = @progress.bookmark(@choice)?.game() else Game(@choice.puzzle())
 var history = History<Game>.new()
 
 // Dragging always swaps. This says what a tap does, for those who can't drag or would rather not.
@@ -17,7 +22,7 @@ pub var picked: Int? = none
 
 // One hint is about one spot, and lasts until the right tile lies there the right way round.
 var hinted_spot: Int? = none
-pub var hints_used = 0
+pub var hints_used: Size = @progress.bookmark(@choice)?.hints else 0
 
 pub live shape = @game.puzzle.set.shape
 pub live census = @game.puzzle.census
@@ -27,28 +32,59 @@ pub live can_undo = @history.can_undo() and not @is_won
 pub live can_start_over = @game.moves > 0
 pub live hint: Move? = if @hinted_spot is some(spot) { @game.hint_for(spot) } else { none }
 
+// Takes a puzzle up where it was left, or from the start if it was won.
+pub fn open(chosen: Choice) {
+  if @progress.bookmark(chosen) is some(mark) and not mark.is_won and mark.game() is some(left) {
+    begin(chosen, left, mark.hints)
+  } else {
+    begin(chosen, Game(chosen.puzzle()), 0)
+  }
+}
+
+fn begin(chosen: Choice, first: Game, hints: Size) {
+  @choice = chosen
+  @game = first
+  @hints_used = hints
+  @history.clear()
+  clear_marks()
+  save()
+}
+
+pub fn deal_fresh(strength: Strength) { open(:fresh(strength, u32(Random.below(1_000_000_000)))) }
+
+fn save() {
+  (chosen, played, hints) = (@choice, @game, @hints_used)
+  @saved.change(it => it.record(chosen, played, hints))
+}
+
 pub fn make(move: Move) {
   put_down()
   before = @game
   if @game.play(move) { @history.record(before) }
   if @hint is none or @is_won { @hinted_spot = none }
+  save()
 }
 
 pub fn undo() {
   clear_marks()
   if @can_undo { @history.undo(edit @game) }
+  save()
 }
 
 pub fn redo() {
   clear_marks()
   if not @is_won { @history.redo(edit @game) }
+  save()
 }
 
-// This is a step like any other, so Undo takes it back.
+// This is a step like any other, so Undo takes it back. After a win it's a new game, with no hints
+// used.
 pub fn start_over() {
+  if @is_won { return begin(@choice, Game(@game.puzzle), 0) }
   clear_marks()
   @history.record(@game)
   @game = Game(@game.puzzle)
+  save()
 }
 
 // Shows a hint, or makes its move if one is showing.
@@ -57,6 +93,7 @@ pub fn help() {
   put_down()
   @hinted_spot = @game.choose_hint()
   if @hinted_spot is not none { @hints_used += 1 }
+  save()
 }
 
 fn clear_marks() {

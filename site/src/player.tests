@@ -1,5 +1,17 @@
 // What the page tests share.
-import test_tabs { BrowserTab, css }
+import json
+import test_tabs { BrowserTab, css, open_blank_tab }
+import ./choices { Choice }
+import ./progress { Progress }
+
+pub fn open_with(progress: Progress) -> BrowserTab {
+  tab = open_blank_tab()
+  tab.store(:local, "progress", json.encode(progress))
+  tab.visit("/")
+  tab
+}
+
+pub fn open_at(choice: Choice) -> BrowserTab { open_with(Progress { current: choice }) }
 
 pub fn spot(number: Int) -> Text { css("#spot-{number}") }
 

@@ -35,3 +35,5 @@
 
 .page button:not(.plain).hint-button { min-width: 6.2rem; background: #ffd24a }
 .page button:not(.plain).hint-button:hover { background: #ffc41f }
+
+.text-link { display: inline; color: var(--dark-red); font-weight: 700; text-decoration: underline }

@@ -1,0 +1,35 @@
+const gate = Choice.stop(:gate)
+
+fn won(choice: Choice, moves: Int) -> Game {
+  puzzle = choice.puzzle()
+  Game.resume(puzzle, puzzle.solution, moves) else panic("its own solution fits")
+}
+
+test "a game that's recorded can be taken up again" {
+  var game = Game(gate.puzzle()), progress = Progress {}
+  expect game.play(:swap(0, 1))
+  progress.record(gate, game, 0)
+  expect progress.bookmark(gate)?.game() == game
+  expect progress.scores.is_empty() and progress.sightings.is_empty()
+}
+
+test "the best score is the one with the fewest hints, and then the fewest moves" {
+  var progress = Progress {}
+  for (moves, hints) in [(2, 1), (9, 0), (7, 0), (8, 0), (1, 1)] {
+    progress.record(gate, won(gate, moves), hints)
+  }
+
+  expect progress.scores == [Score { level: :gate, moves: 7, hints: 0 }]
+  expect progress.sightings == [Creature { head: :owl, body: :pig }]
+}
+
+test "a fresh puzzle replaces only the last one of its own strength" {
+  var progress = Progress {}
+  choices: List<Choice> = [gate, :fresh(:sniffle, 1), :fresh(:sneeze, 2), :fresh(:sniffle, 3)]
+  for choice in choices { progress.record(choice, Game(choice.puzzle()), 0) }
+  expect progress.bookmarks.map(mark => mark.choice) == [gate, choices[2], choices[3]]
+  expect progress.unfinished(:sniffle) == choices[3] and progress.unfinished(:hurricane) is none
+
+  progress.record(choices[3], won(choices[3], 5), 0)
+  expect progress.unfinished(:sniffle) is none and progress.scores.is_empty()
+}

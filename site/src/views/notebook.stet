@@ -1,0 +1,29 @@
+// The page beside the board, with the puzzle's story and its census.
+import /site/src/levels { Level, story }
+import /site/src/play
+import ./census { CensusList }
+
+pub view Notebook() {
+  <aside class="notebook" aria-label="Puzzle">
+    <hgroup>
+      match play.choice {
+        :stop(level) => {
+          <p class="eyebrow">"Stop {level.number()} of {Level.all.size}"</p>
+          <h2>{level.title}</h2>
+          <p class="story">{story(level)}</p>
+        }
+        :fresh(strength, _) => {
+          <p class="eyebrow">"Fresh puzzle"</p>
+          <h2>{strength.title}</h2>
+          <p class="story">
+            "Somebody has been at the pepper again. "
+            <button class="plain text-link" on.click={play.deal_fresh(strength)}>
+              "Deal another"
+            </button>
+          </p>
+        }
+      }
+    </hgroup>
+    <CensusList/>
+  </aside>
+}
