@@ -4,6 +4,7 @@
 @import "./styles/board.css";
 @import "./styles/census.css";
 @import "./styles/controls.css";
+@import "./styles/parade.css";
 
 @palette { color: #c8402f; gray: warm }
 

@@ -5,6 +5,7 @@ import ./views/board { Board }
 import ./views/controls { Controls }
 import ./views/keys
 import ./views/notebook { Notebook }
+import ./views/parade { Celebration }
 
 view Page() {
   var listener = Listener()
@@ -22,5 +23,6 @@ view Page() {
       </section>
       <Notebook/>
     </main>
+    if play.is_won { <Celebration/> }
   </div>
 }

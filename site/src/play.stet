@@ -52,6 +52,18 @@ fn begin(chosen: Choice, first: Game, hints: Size) {
 
 pub fn deal_fresh(strength: Strength) { open(:fresh(strength, u32(Random.below(1_000_000_000)))) }
 
+// After the last stop, and after any fresh puzzle, comes a fresh one.
+pub fn go_on() {
+  match @choice {
+    :stop(level) => if level.next() is some(next) { open(:stop(next)) } else { open_fresh(:sneeze) }
+    :fresh(strength, _) => deal_fresh(strength)
+  }
+}
+
+pub fn open_fresh(strength: Strength) {
+  if @progress.unfinished(strength) is some(left) { open(left) } else { deal_fresh(strength) }
+}
+
 fn save() {
   (chosen, played, hints) = (@choice, @game, @hints_used)
   @saved.change(it => it.record(chosen, played, hints))

@@ -33,3 +33,7 @@ pub fn is_swapped(tab: BrowserTab) -> Bool {
   tile_label(tab, 1).contains("bottom owl head, left pig head")
     and tile_label(tab, 0).contains("top owl head, right fish body")
 }
+
+pub fn follow_hints(tab: BrowserTab) {
+  while not tab.is_visible("The census is complete.") { tab.press("h") }
+}

@@ -2,6 +2,7 @@
 import icons { Icon }
 import /site/src/play
 import ./hint { describe_hint }
+import ./parade { NextButton }
 
 pub view Controls() {
   <p class="advice" role="status">{advice()}</p>
@@ -20,14 +21,19 @@ pub view Controls() {
     <button disabled={not play.can_start_over} on.click={play.start_over()}>
       <Icon name={icons.wind}/><span class="label">"Start over"</span>
     </button>
-    <button class="hint-button" disabled={play.is_won} on.click={play.help()}>
-      <Icon name={icons.lightbulb}/>
-      if play.hint is none { "Hint" } else { "Do it" }
-    </button>
+    if play.is_won {
+      <NextButton/>
+    } else {
+      <button class="hint-button" on.click={play.help()}>
+        <Icon name={icons.lightbulb}/>
+        if play.hint is none { "Hint" } else { "Do it" }
+      </button>
+    }
   </div>
 }
 
 fn advice() -> Text {
+  if play.is_won { return "The census is complete." }
   if play.picked is not none { return "Now choose the tile to swap it with." }
   if play.hint is some(move) { return describe_hint(move, play.shape) }
   match play.tool {

@@ -1,0 +1,68 @@
+// What happens when a board is solved.
+import icons { Icon }
+import widgets/dialog
+import /site/src/art/marchers { Bunting, Marcher }
+import /site/src/choices { Choice }
+import /site/src/play
+
+// This is drawn for as long as the game is won.
+pub view Celebration() {
+  var is_parading = false
+
+  // The last creature gets time to finish its stretch.
+  task strike_up {
+    await sleep(1400ms)
+    @is_parading = true
+  }
+
+  if @is_parading {
+    <dialog.Sheet
+      side={:bottom}
+      class="parade light"
+      aria-label="Parade"
+      on.close={@is_parading = false}
+    >
+      <Bunting/>
+      <header>
+        <hgroup>
+          <h2>{headline(play.choice)}</h2>
+          <p>{describe_score(play.game.moves, play.hints_used)}</p>
+        </hgroup>
+        <button on.click={@is_parading = false}>"See the board"</button>
+        <NextButton autofocus/>
+      </header>
+      <Street/>
+    </dialog.Sheet>
+  }
+}
+
+fn headline(choice: Choice) -> Str {
+  if choice == :stop(:green) {
+    "That's the whole village. Bless you!"
+  } else {
+    "Everyone's accounted for!"
+  }
+}
+
+pub fn describe_score(moves: Int, hints: Int) -> Text {
+  help = if hints == 0 { "no hints" } else { hints.with_noun("hint", "hints") }
+  "{moves.with_noun("move", "moves")}, {help}"
+}
+
+pub view NextButton(...button) {
+  <button class="primary" on.click={play.go_on()} ...>
+    "Next puzzle"<Icon name={icons.arrow_right}/>
+  </button>
+}
+
+view Street() {
+  <ul class="street" aria-label="Marchers" style.--marchers={play.made.size}>
+    for place, creature in play.made key place {
+      <li style.--place={place}>
+        <span class="call" aria-hidden="true">{creature.head.call}</span>
+        <Marcher creature={creature} place={place}/>
+        <span class="name">{creature.label()}</span>
+      </li>
+    }
+  </ul>
+}
