@@ -60,6 +60,9 @@
 .tile.target > svg { scale: 0.88 }
 .tile:is(.picked, .target) .card-face { fill: #e6f3ff; stroke: #2c83c4; stroke-width: 5 }
 
+/* A half that isn't joined hangs back from the edge, so two heads or two bodies never touch. */
+.rim:not(.awake) { translate: 0 7px; scale: 0.86 }
+
 .halo { fill: #c5ecc4; stroke: #57a865; stroke-width: 2.5; animation: appear 0.3s 0.15s backwards }
 .unwanted .halo { fill: #ffd3c4; stroke: var(--red); stroke-dasharray: 7 6 }
 .rim .handkerchief { animation: pop 0.3s 0.2s backwards }

@@ -3,7 +3,7 @@ import ./parts { Cheeks, Eyes, Mirrored }
 
 pub view Head(animal: Animal) {
   <g class="half head {animal.name}">
-    <path class="coat" d="M-14 0L-10-16H10L14 0"/>
+    <path class="coat" d="M-14 0L-10-16H10L14 0Z"/>
     match animal {
       :owl => <Owl/>
       :pig => <Pig/>
