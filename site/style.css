@@ -5,6 +5,7 @@
 @import "./styles/census.css";
 @import "./styles/controls.css";
 @import "./styles/parade.css";
+@import "./styles/panels.css";
 
 @palette { color: #c8402f; gray: warm }
 

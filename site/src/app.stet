@@ -1,3 +1,4 @@
+import icons { Icon }
 import widgets/shortcuts { Listener }
 import ./art/village { Village }
 import ./play
@@ -6,8 +7,12 @@ import ./views/controls { Controls }
 import ./views/keys
 import ./views/notebook { Notebook }
 import ./views/parade { Celebration }
+import ./views/puzzles { Puzzles }
+
+type Panel = puzzles
 
 view Page() {
+  var panel: Panel? = none
   var listener = Listener()
 
   <div
@@ -15,7 +20,14 @@ view Page() {
     on.keydown={if @listener.press(event, keys.game_keys) is some(key) { keys.press_anywhere(key) }}
   >
     <Village/>
-    <header class="masthead"><h1>"After the Great " <em>"Sneeze"</em></h1></header>
+    <header class="masthead">
+      <h1>"After the Great " <em>"Sneeze"</em></h1>
+      <nav aria-label="Game">
+        <button on.click={@panel = :puzzles}>
+          <Icon name={icons.map}/><span class="label">"Puzzles"</span>
+        </button>
+      </nav>
+    </header>
     <main class="table">
       <section class="play-area" aria-label="Board">
         <Board key={play.choice}/>
@@ -23,6 +35,10 @@ view Page() {
       </section>
       <Notebook/>
     </main>
-    if play.is_won { <Celebration/> }
+    match @panel {
+      some(:puzzles) => <Puzzles on.close={@panel = none}/>
+      none => {}
+    }
+    if play.is_won { <Celebration can_begin={@panel is none}/> }
   </div>
 }

@@ -26,6 +26,8 @@ pub fn Level.number(self) -> Int { Int(self) + 1 }
 
 pub fn Level.next(self) -> Level? { Level.all.get(Int(self) + 1) }
 
+pub fn Level.mascot(self) -> Creature { lines(self)[0].creature }
+
 pub fn Level.puzzle(self) -> Puzzle {
   census = Census.of(lines(self)) else panic("a level lists a creature twice")
   dealer.deal(Shape { columns: @columns, rows: @rows }, census, @seed)

@@ -37,3 +37,4 @@
 .page button:not(.plain).hint-button:hover { background: #ffc41f }
 
 .text-link { display: inline; color: var(--dark-red); font-weight: 700; text-decoration: underline }
+.page button.round { flex: none; width: 2.6rem; padding: 0 }

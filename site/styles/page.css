@@ -26,6 +26,7 @@ h1, h2 { font-family: var(--font-heading); font-weight: 700 }
 }
 
 .masthead h1 { font-size: clamp(1.05rem, 2.6vw + 0.4rem, 1.9rem); line-height: 1.1 }
+.masthead nav { display: flex; gap: 0.45rem }
 .masthead em { color: var(--dark-red) }
 
 .table {

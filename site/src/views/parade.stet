@@ -5,14 +5,18 @@ import /site/src/art/marchers { Bunting, Marcher }
 import /site/src/choices { Choice }
 import /site/src/play
 
-// This is drawn for as long as the game is won.
-pub view Celebration() {
+// This is drawn for as long as the game is won. The parade waits while another dialog is open.
+pub view Celebration(can_begin: Bool) {
+  var has_begun = false
   var is_parading = false
 
   // The last creature gets time to finish its stretch.
   task strike_up {
+    run while can_begin and not @has_begun
+
     await sleep(1400ms)
     @is_parading = true
+    @has_begun = true
   }
 
   if @is_parading {

@@ -1,0 +1,85 @@
+import test_tabs { BrowserTab, css, open_tab, role, wait }
+import /site/src/player { follow_hints, is_at_start, open_at, spot, tile_label }
+
+with test_tabs
+
+fn choose(tab: BrowserTab, title: Str) {
+  tab.click("Puzzles")
+  tab.click(css(".stop", showing: title))
+}
+
+test "each puzzle is taken up where it was left, without the last one's Undo or marks" {
+  tab = open_tab("/")
+  tab.click(spot(1))
+  tab.click("Hint")
+  tab.press_in(spot(0), "s")
+  choose(tab, "The Bakery")
+  expect tab.texts(css("h2")) == ["The Bakery"] and tab.count(css(".tile")) == 6
+  expect tab.is_disabled("Undo") and tab.count(css(".picked, .hint")) == 0
+  choose(tab, "The Garden Gate")
+  expect tile_label(tab, 1).contains("top fish head")
+}
+
+test "a fresh puzzle is kept while the player visits a stop" {
+  tab = open_tab("/")
+  choose(tab, "A Hurricane")
+  tab.click(spot(4))
+  left = tile_label(tab, 4)
+  choose(tab, "The Bakery")
+  tab.click("Puzzles")
+  expect tab.texts(css(".fresh small")) == ["2 × 2 tiles", "3 × 2 tiles", "3 × 3 tiles, under way"]
+  tab.click(css(".stop", showing: "A Hurricane"))
+  expect tile_label(tab, 4) == left
+}
+
+test "a win is listed with its score, and has a star only if no hint was used" {
+  tab = open_tab("/")
+  used_hint = each(true, false)
+  if used_hint { tab.click("Hint") }
+  tab.right_click(spot(1))
+  tab.click("Puzzles")
+  expect tab.has_text(css(".panel hgroup"), "1 of 12 stops counted.")
+  expect tab.texts(css(".counted small"))
+    == [if used_hint { "1 move, 1 hint" } else { "1 move, no hints" }]
+  expect tab.count(css(".star")) == if used_hint { 0 } else { 1 }
+}
+
+test "a stop that's been won starts afresh when it's chosen again" {
+  tab = open_tab("/")
+  follow_hints(tab)
+  choose(tab, "The Garden Gate")
+  expect is_at_start(tab)
+}
+
+test "the parade waits for the list to close, and comes only once" {
+  tab = open_tab("/")
+  follow_hints(tab)
+  for is_due in [true, false] {
+    tab.click("Puzzles")
+    wait(5s)
+    expect tab.count(css(".parade")) == 0
+    tab.click("Close")
+    wait(2s)
+    expect tab.is_visible(role(:dialog, "Parade")) == is_due
+    tab.press("escape")
+  }
+}
+
+test "the game's keys do nothing behind a dialog" {
+  tab = open_tab("/")
+  tab.click("Puzzles")
+  tab.press("h")
+  expect tab.count(css(".hint")) == 0
+}
+
+test "two tabs that play at once both keep their wins" {
+  first = open_at(:stop(:lane))
+  second = open_tab("/")
+  choose(second, "The Garden Gate")
+  first.press("h")
+  second.press("h")
+  follow_hints(first)
+  follow_hints(second)
+  first.click("Puzzles")
+  expect first.texts(css(".counted b")) == ["1. The Garden Gate", "2. Pepper Lane"]
+}

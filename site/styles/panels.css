@@ -1,0 +1,47 @@
+dialog.panel {
+  width: min(58rem, 100vw - 1rem);
+  max-width: none;
+  padding: clamp(0.9rem, 3vw, 1.6rem);
+  border: 2px solid var(--ink);
+  border-radius: 20px;
+  color: var(--ink);
+  background: var(--paper);
+}
+
+.panel > header { display: flex; flex-wrap: nowrap; align-items: start; justify-content: space-between; gap: 1rem }
+.panel h2 { font-size: 1.7rem }
+.panel hgroup p { color: var(--soft-ink) }
+.panel h3 { margin-top: 1.2rem }
+
+.stops {
+  display: grid;
+  grid-template-columns: repeat(auto-fill, minmax(min(15rem, 100%), 1fr));
+  gap: 0.6rem;
+  margin: 0.8rem 0 0;
+  padding: 0;
+  list-style: none;
+}
+
+.stops li { margin: 0 }
+
+.stop {
+  display: flex;
+  align-items: center;
+  gap: 0.7rem;
+  width: 100%;
+  min-height: 4.2rem;
+  padding: 0.35rem 0.8rem;
+  border: 2px solid #e2c795;
+  border-radius: 14px;
+  background: #fdf0d2;
+  text-align: start;
+}
+
+.stop.counted { border-color: #8cc896; background: #def3d8 }
+.stop:hover, .stop[aria-current="true"] { border-color: var(--ink) }
+.stop .portrait { flex: none; width: 2.9rem; height: 4.2rem }
+.stop span { display: grid }
+.stop small { color: var(--soft-ink); font-size: 0.85rem }
+.fresh .stop > svg { width: 2.9rem; height: 1.7rem; color: #2c83c4 }
+.stop .star { margin-inline-start: auto }
+.star svg { width: 1.5rem; height: 1.5rem; fill: #ffc93c }
