@@ -4,12 +4,13 @@ import ./art/village { Village }
 import ./play
 import ./views/board { Board }
 import ./views/controls { Controls }
+import ./views/guide { Guide }
 import ./views/keys
 import ./views/notebook { Notebook }
 import ./views/parade { Celebration }
 import ./views/puzzles { Puzzles }
 
-type Panel = puzzles
+type Panel = puzzles | guide
 
 view Page() {
   var panel: Panel? = none
@@ -26,6 +27,9 @@ view Page() {
         <button on.click={@panel = :puzzles}>
           <Icon name={icons.map}/><span class="label">"Puzzles"</span>
         </button>
+        <button on.click={@panel = :guide}>
+          <Icon name={icons.book_open}/><span class="label">"Field guide"</span>
+        </button>
       </nav>
     </header>
     <main class="table">
@@ -37,6 +41,7 @@ view Page() {
     </main>
     match @panel {
       some(:puzzles) => <Puzzles on.close={@panel = none}/>
+      some(:guide) => <Guide on.close={@panel = none}/>
       none => {}
     }
     if play.is_won { <Celebration can_begin={@panel is none}/> }

@@ -45,3 +45,32 @@ dialog.panel {
 .fresh .stop > svg { width: 2.9rem; height: 1.7rem; color: #2c83c4 }
 .stop .star { margin-inline-start: auto }
 .star svg { width: 1.5rem; height: 1.5rem; fill: #ffc93c }
+
+.guide {
+  display: grid;
+  grid-template-columns: repeat(auto-fill, minmax(8.4rem, 1fr));
+  gap: 0.6rem;
+  margin: 0.8rem 0 0;
+  padding: 0;
+  list-style: none;
+}
+
+.guide li {
+  display: grid;
+  align-content: start;
+  justify-items: center;
+  margin: 0;
+  padding: 0.6rem 0.4rem;
+  border: 2px solid #e2c795;
+  border-radius: 14px;
+  background: #fdf0d2;
+  line-height: 1.25;
+  text-align: center;
+}
+
+.guide .portrait { height: 6.5rem; margin-bottom: 0.3rem }
+.guide b { font-family: var(--font-heading); font-size: 0.95rem }
+.guide small { color: var(--soft-ink); font-size: 0.78rem }
+.guide p { margin-top: 0.35rem; font-size: 0.82rem; font-style: italic }
+.guide .unseen { border-style: dashed; background: none; color: var(--soft-ink) }
+.guide .unseen .portrait { filter: brightness(0); opacity: 0.14 }

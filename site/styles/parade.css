@@ -41,11 +41,11 @@ dialog.parade > * { margin-block: 0 }
   --slots: max(var(--marchers), 7);
   --lap: calc(var(--slots) * 2.2s);
   position: relative;
-  height: calc(var(--width) * 1.34 + 4rem);
+  height: calc(var(--width) * 1.34 + 3.6rem);
   padding: 0;
   overflow: hidden;
   list-style: none;
-  background: linear-gradient(to top, #ecd3a1 4.2rem, #d2b47c 0 4.4rem, #93c87c 0 6rem, transparent 0);
+  background: linear-gradient(to top, #ecd3a1 5rem, #d2b47c 0 5.2rem, #93c87c 0 6.8rem, transparent 0);
 }
 
 .street li {
@@ -60,14 +60,9 @@ dialog.parade > * { margin-block: 0 }
 
 .street svg { display: block; overflow: visible }
 
-.street .name {
-  display: block;
-  width: 82%;
-  font-size: clamp(0.7rem, 1.2vw, 0.9rem);
-  font-weight: 700;
-  text-align: center;
-  white-space: nowrap;
-}
+.street .name { display: flex; justify-content: center; width: 82%; line-height: 1.15; white-space: nowrap }
+.street b { font-family: var(--font-heading); font-size: clamp(0.75rem, 1.3vw, 1rem) }
+.street small { font-size: clamp(0.65rem, 1.1vw, 0.8rem); color: var(--ink) }
 
 .call {
   position: absolute;

@@ -3,6 +3,7 @@ import icons { Icon }
 import widgets/dialog
 import /site/src/art/marchers { Bunting, Marcher }
 import /site/src/choices { Choice }
+import /site/src/lore
 import /site/src/play
 
 // This is drawn for as long as the game is won. The parade waits while another dialog is open.
@@ -65,7 +66,8 @@ view Street() {
       <li style.--place={place}>
         <span class="call" aria-hidden="true">{creature.head.call}</span>
         <Marcher creature={creature} place={place}/>
-        <span class="name">{creature.label()}</span>
+        <b class="name">{lore.entry(creature).name}</b>
+        <small class="name">{creature.label()}</small>
       </li>
     }
   </ul>

@@ -9,8 +9,9 @@ test "a solved board sends exactly its creatures off in a parade" {
   expect not tab.is_visible(role(:dialog, "Parade"))
   wait(2s)
   expect tab.is_visible(role(:dialog, "Parade"))
-  expect tab.texts(css(".street .name")).sorted()
+  expect tab.texts(css(".street small")).sorted()
     == ["ordinary goat", "owl-headed pig", "owl-headed pig"]
+  expect tab.texts(css(".street b")).sorted() == ["Goat", "Hootlet", "Hootlet"]
   expect tab.count(css(".street .head.owl")) == 2 and tab.count(css(".street .body.goat")) == 1
 }
 
