@@ -5,12 +5,13 @@ import ./play
 import ./views/board { Board }
 import ./views/controls { Controls }
 import ./views/guide { Guide }
+import ./views/help { Help }
 import ./views/keys
 import ./views/notebook { Notebook }
 import ./views/parade { Celebration }
 import ./views/puzzles { Puzzles }
 
-type Panel = puzzles | guide
+type Panel = puzzles | guide | help
 
 view Page() {
   var panel: Panel? = none
@@ -30,6 +31,9 @@ view Page() {
         <button on.click={@panel = :guide}>
           <Icon name={icons.book_open}/><span class="label">"Field guide"</span>
         </button>
+        <button on.click={@panel = :help}>
+          <Icon name={icons.circle_question_mark}/><span class="label">"How to play"</span>
+        </button>
       </nav>
     </header>
     <main class="table">
@@ -42,6 +46,7 @@ view Page() {
     match @panel {
       some(:puzzles) => <Puzzles on.close={@panel = none}/>
       some(:guide) => <Guide on.close={@panel = none}/>
+      some(:help) => <Help on.close={@panel = none}/>
       none => {}
     }
     if play.is_won { <Celebration can_begin={@panel is none}/> }

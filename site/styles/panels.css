@@ -74,3 +74,19 @@ dialog.panel {
 .guide p { margin-top: 0.35rem; font-size: 0.82rem; font-style: italic }
 .guide .unseen { border-style: dashed; background: none; color: var(--soft-ink) }
 .guide .unseen .portrait { filter: brightness(0); opacity: 0.14 }
+
+.lessons, .key-lists {
+  display: grid;
+  grid-template-columns: repeat(auto-fit, minmax(min(14rem, 100%), 1fr));
+  align-items: start;
+  gap: 1rem 2rem;
+  margin: 0.8rem 0 0;
+  padding: 0;
+  list-style: none;
+}
+
+.lessons li { display: grid; justify-items: center; gap: 0.2rem; margin: 0; text-align: center }
+.lessons svg { height: 10rem }
+.lessons p { font-size: 0.9rem; line-height: 1.35; color: var(--soft-ink) }
+.key-lists { font-size: 0.9rem }
+.key-lists dl { margin: 0 }
