@@ -35,7 +35,7 @@ pub fn Level.puzzle(self) -> Puzzle {
 }
 
 pub table story(level: Level) -> Str {
-  :gate     => "Somebody sneezed, and every head in the village came off. The pig would like to try the owl's."
+  :gate     => "Somebody sneezed, and every head in the village came off. Some prefer the change. Make what the census asks for, where the tiles meet."
   :lane     => "The tile in the middle has two neighbors to please, and it may not be the right tile."
   :farmyard => "Four seams, and only three creatures. Two heads or two bodies will keep a seam quiet."
   :pond     => "There never were any ducks. There are now several things that are even less like ducks."

@@ -27,6 +27,7 @@ dialog.panel {
 .stop {
   display: flex;
   align-items: center;
+  justify-content: start;
   gap: 0.7rem;
   width: 100%;
   min-height: 4.2rem;

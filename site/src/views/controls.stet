@@ -19,7 +19,7 @@ pub view Controls() {
       <Icon name={icons.undo_2}/><span class="label">"Undo"</span>
     </button>
     <button disabled={not play.can_start_over} on.click={play.start_over()}>
-      <Icon name={icons.wind}/><span class="label">"Start over"</span>
+      <Icon name={icons.skip_back}/><span class="label">"Start over"</span>
     </button>
     if play.is_won {
       <NextButton/>

@@ -1,0 +1,17 @@
+import test_tabs { css, wait }
+import ./levels { Level }
+import ./player { open_at }
+
+with test_tabs
+
+test "the census, the board and the buttons all fit the window" {
+  tab = open_at(:stop(each(Level.gate, Level.farmyard, Level.hall, Level.green)))
+  (width, height) = each((390, 780), (820, 1180), (1280, 720))
+  tab.resize(width, height)
+  wait(2s)
+  expect not tab.overflows_horizontally(css("html"))
+  for part in [".notebook", ".board", ".controls"] {
+    box = tab.bounding_box(css(part))
+    expect box.x >= 0.0 and box.x + box.width <= F64(width) and box.y + box.height <= F64(height)
+  }
+}
