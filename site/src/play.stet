@@ -3,6 +3,7 @@ import storage
 import extra/undo { History }
 import ./choices { Choice, Strength }
 import ./progress { Progress }
+import ./rules/animals { Creature }
 import ./rules/game { Game }
 import ./rules/layout { Move }
 
@@ -23,6 +24,9 @@ pub var picked: Int? = none
 // One hint is about one spot, and lasts until the right tile lies there the right way round.
 var hinted_spot: Int? = none
 pub var hints_used: Size = @progress.bookmark(@choice)?.hints else 0
+
+// The line of the census whose halves are picked out on the board.
+pub var spotlight: Creature? = none
 
 pub live shape = @game.puzzle.set.shape
 pub live census = @game.puzzle.census
@@ -46,6 +50,7 @@ fn begin(chosen: Choice, first: Game, hints: Size) {
   @game = first
   @hints_used = hints
   @history.clear()
+  @spotlight = none
   clear_marks()
   save()
 }
@@ -73,6 +78,7 @@ pub fn make(move: Move) {
   put_down()
   before = @game
   if @game.play(move) { @history.record(before) }
+  if @is_won { @spotlight = none }
   if @hint is none or @is_won { @hinted_spot = none }
   save()
 }
@@ -127,4 +133,8 @@ pub fn put_down() { @picked = none }
 pub fn use_tool(chosen: Tool) {
   @tool = chosen
   put_down()
+}
+
+pub fn toggle_spotlight(creature: Creature) {
+  @spotlight = if @spotlight == creature { none } else { creature }
 }

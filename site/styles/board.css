@@ -62,6 +62,7 @@
 
 /* A half that isn't joined hangs back from the edge, so two heads or two bodies never touch. */
 .rim:not(.awake) { translate: 0 7px; scale: 0.86 }
+.rim.dimmed { opacity: 0.2 }
 
 .halo { fill: #c5ecc4; stroke: #57a865; stroke-width: 2.5; animation: appear 0.3s 0.15s backwards }
 .unwanted .halo { fill: #ffd3c4; stroke: var(--red); stroke-dasharray: 7 6 }

@@ -30,8 +30,13 @@
 .census .found { font-size: 0.85rem; font-weight: 700; font-variant-numeric: tabular-nums }
 .census ul { display: grid; margin: 0; padding: 0; list-style: none }
 
-.entry { display: flex; align-items: center; gap: 0.7rem; margin: 0; padding: 0.25rem 0 }
-.entry + .entry { border-top: 1px dashed #dccaa8 }
+.census li { margin: 0; border-bottom: 1px dashed #dccaa8 }
+.census .tip { padding-top: 0.5rem; font-size: 0.8rem; color: var(--soft-ink); text-align: center }
+
+.entry { display: flex; align-items: center; gap: 0.7rem; width: 100%; padding: 0.2rem 0.3rem; text-align: start }
+button.entry { border-radius: 10px; background: none }
+button.entry:hover { background: #fdf0d2 }
+button.entry[aria-pressed="true"] { color: inherit; background: #ffe9a8 }
 .entry .words { display: grid; flex: 1; min-width: 0; line-height: 1.25 }
 .entry b { font-size: 1rem }
 .entry small { font-size: 0.85rem; color: var(--soft-ink) }
@@ -39,7 +44,7 @@
 .entry.too_many small { color: var(--dark-red); font-weight: 700 }
 
 .likeness {
-  --height: clamp(3rem, 8.2vh, 4.6rem);
+  --height: clamp(3rem, 7.8vh, 4.6rem);
   position: relative;
   display: grid;
   flex: none;

@@ -15,7 +15,8 @@
 
   .census ul { grid-template-columns: 1fr 1fr; column-gap: 0.6rem }
   .entry { gap: 0.3rem; height: 3.2rem; padding: 0 }
-  .entry + .entry { border: none }
+  .census li { border: none }
+  .census .tip { display: none }
   .entry .words { line-height: 1.1 }
   .entry b { font-size: 0.78rem }
   .entry small { font-size: 0.72rem }

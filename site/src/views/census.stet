@@ -15,6 +15,7 @@ pub view CensusList() {
       for line in play.census.lines key line.creature { <Entry line={line}/> }
       <Strays/>
     </ul>
+    <p class="tip">"Tap a line to pick out its halves on the board."</p>
   </section>
 }
 
@@ -22,13 +23,20 @@ view Entry(line: Line) {
   live count = count_of(line.creature, play.made)
   live standing = play.census.standing(line.creature, play.made)
 
-  <li class="entry {@standing.name}" class.forbidden={line.wanted == 0}>
-    <span class="likeness"><Portrait creature={line.creature} is_awake={@count > 0}/></span>
-    <span class="words">
-      <b>{line.creature.counted(line.wanted)}</b>
-      <small>{progress(@count, line.wanted)}</small>
-    </span>
-    <Mark standing={@standing} count={@count} wanted={line.wanted}/>
+  <li>
+    <button
+      class="entry plain {@standing.name}"
+      class.forbidden={line.wanted == 0}
+      aria-pressed={play.spotlight == line.creature}
+      on.click={play.toggle_spotlight(line.creature)}
+    >
+      <span class="likeness"><Portrait creature={line.creature} is_awake={@count > 0}/></span>
+      <span class="words">
+        <b>{line.creature.counted(line.wanted)}</b>
+        <small>{progress(@count, line.wanted)}</small>
+      </span>
+      <Mark standing={@standing} count={@count} wanted={line.wanted}/>
+    </button>
   </li>
 }
 

@@ -12,8 +12,8 @@ test "the census names the stray that the first board opens with" {
   ]
   expect tab.texts(css(".mark")) == ["0/1", "", "+1"]
   expect tab.texts(css(".found")) == ["0 of 1 found"]
-  expect tab.count(css(".entry:first-child .head.owl")) == 1
-  expect tab.count(css(".entry:first-child .body.pig")) == 1
+  expect tab.count(css(".census li:first-child .head.owl")) == 1
+  expect tab.count(css(".census li:first-child .body.pig")) == 1
 }
 
 test "the census follows the board" {
@@ -27,4 +27,15 @@ test "the census follows the board" {
 test "progress is put in words" {
   expect [progress(1, 3), progress(3, 3), progress(5, 3), progress(0, 0), progress(1, 0)]
     == ["2 to find", "All present", "2 too many", "None in sight", "1 too many"]
+}
+
+test "a line picks out its own heads and bodies, until it's tapped again or the game is won" {
+  tab = open_tab("/")
+  line = css(".entry", showing: "1 owl-headed pig")
+  tab.click(line)
+  expect tab.texts(css(".advice")) == ["Showing owl heads and pig bodies."]
+  expect tab.count(css(".rim:not(.dimmed)")) == 4
+  expect tab.count(css(".rim:not(.dimmed) .head.owl, .rim:not(.dimmed) .body.pig")) == 4
+  if each(true, false) { tab.click(line) } else { tab.right_click(spot(1)) }
+  expect tab.count(css(".dimmed")) == 0
 }

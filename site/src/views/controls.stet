@@ -36,6 +36,10 @@ fn advice() -> Text {
   if play.is_won { return "The census is complete." }
   if play.picked is not none { return "Now choose the tile to swap it with." }
   if play.hint is some(move) { return describe_hint(move, play.shape) }
+  if play.spotlight is some(creature) {
+    return "Showing {creature.head.name} heads and {creature.body.name} bodies."
+  }
+
   match play.tool {
     :turn => "Tap a tile to turn it. Drag it onto another to swap."
     :swap => "Tap two tiles to swap them."
