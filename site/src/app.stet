@@ -2,6 +2,7 @@ import icons { Icon }
 import widgets/shortcuts { Listener }
 import ./art/village { Village }
 import ./play
+import ./sound
 import ./views/board { Board }
 import ./views/controls { Controls }
 import ./views/guide { Guide }
@@ -33,6 +34,14 @@ view Page() {
         </button>
         <button on.click={@panel = :help}>
           <Icon name={icons.circle_question_mark}/><span class="label">"How to play"</span>
+        </button>
+        <button
+          class="round"
+          aria-label="Sound"
+          aria-pressed={sound.is_on}
+          on.click={sound.toggle()}
+        >
+          if sound.is_on { <Icon name={icons.volume_2}/> } else { <Icon name={icons.volume_x}/> }
         </button>
       </nav>
     </header>

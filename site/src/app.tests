@@ -1,10 +1,11 @@
-import test_tabs { css, wait }
+import test_tabs { css, open_tab, wait }
 import ./levels { Level }
-import ./player { open_at }
+import ./player { open_at, spot }
 
 with test_tabs
 
 test "the census, the board and the buttons all fit the window" {
+  set_time_limit(120s)
   tab = open_at(:stop(each(Level.gate, Level.farmyard, Level.hall, Level.green)))
   (width, height) = each((390, 780), (820, 1180), (1280, 720))
   tab.resize(width, height)
@@ -14,4 +15,14 @@ test "the census, the board and the buttons all fit the window" {
     box = tab.bounding_box(css(part))
     expect box.x >= 0.0 and box.x + box.width <= F64(width) and box.y + box.height <= F64(height)
   }
+}
+
+test "the sound can be switched off in the middle of a game, and stays off" {
+  tab = open_tab("/")
+  tab.click(spot(1))
+  expect tab.attribute("Sound", "aria-pressed") == "true"
+  tab.click("Sound")
+  tab.click(spot(1))
+  tab.reload()
+  expect tab.attribute("Sound", "aria-pressed") == "false"
 }

@@ -6,6 +6,7 @@ import ./progress { Progress }
 import ./rules/animals { Creature }
 import ./rules/game { Game }
 import ./rules/layout { Move }
+import ./sound
 
 live saved = storage.slot("progress", Progress {})
 pub live progress = @saved.value
@@ -77,7 +78,10 @@ fn save() {
 pub fn make(move: Move) {
   put_down()
   before = @game
-  if @game.play(move) { @history.record(before) }
+  if not @game.play(move) { return }
+  sound.clack()
+  if @game.newcomer_since(before) is some(creature) { sound.call(creature.head) }
+  @history.record(before)
   if @is_won { @spotlight = none }
   if @hint is none or @is_won { @hinted_spot = none }
   save()

@@ -33,6 +33,12 @@ pub fn Game.resume(puzzle: Puzzle, layout: Layout, moves: Int) -> Game? {
 
 pub fn Game.creatures(self) -> List<Creature> { @puzzle.set.creatures(@layout) }
 
+// A creature that there's more of than there was, and that the census has room for.
+pub fn Game.newcomer_since(self, before: Game) -> Creature? {
+  (now, then) = (@creatures(), before.creatures())
+  now.first_where(kind => count_of(kind, then) < count_of(kind, now) <= @puzzle.census.wanted(kind))
+}
+
 pub fn Game.is_won(self) -> Bool {
   claim result
     == every kind: Creature { count_of(kind, @creatures()) == @puzzle.census.wanted(kind) }

@@ -37,3 +37,10 @@ test "a hint finishes the player's own solution, and not the one that was dealt"
   expect game.choose_hint() == 0 and game.hint_for(0) == :turn(0, 3)
   expect game.hint_for(3) is none
 }
+
+test "only a creature that's new and wanted is a newcomer" {
+  solved = Game.resume(square_puzzle(), in_order(4), 0) else panic("it fits")
+  other = Game.resume(square_puzzle(), in_order(4).after(:swap(1, 3)), 0) else panic("it fits")
+  expect solved.newcomer_since(other) == Creature { head: :owl, body: :pig }
+  expect other.newcomer_since(solved) is none
+}

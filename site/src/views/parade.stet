@@ -5,6 +5,7 @@ import /site/src/art/marchers { Bunting, Marcher }
 import /site/src/choices { Choice }
 import /site/src/lore
 import /site/src/play
+import /site/src/sound
 
 // This is drawn for as long as the game is won. The parade waits while another dialog is open.
 pub view Celebration(can_begin: Bool) {
@@ -16,6 +17,7 @@ pub view Celebration(can_begin: Bool) {
     run while can_begin and not @has_begun
 
     await sleep(1400ms)
+    sound.march()
     @is_parading = true
     @has_begun = true
   }
