@@ -81,3 +81,39 @@
 .hint-dots { stroke: var(--ink); stroke-width: 4; stroke-dasharray: 0 10 }
 
 @keyframes glow { to { opacity: 0.45 } }
+
+/* A new board arrives with a sneeze, which throws its tiles out from the middle. */
+.tile > svg { animation: scatter 0.7s 0.1s cubic-bezier(0.2, 1.3, 0.5, 1) backwards }
+
+.atchoo {
+  position: absolute;
+  z-index: 4;
+  inset: 0;
+  display: grid;
+  place-items: center;
+  color: #fff;
+  font: italic 700 clamp(2.6rem, 9vw, 6rem) var(--font-heading);
+  -webkit-text-stroke: 0.16em var(--dark-red);
+  paint-order: stroke;
+  opacity: 0;
+  pointer-events: none;
+  animation: atchoo 1s ease-out;
+}
+
+@keyframes scatter {
+  from {
+    transform:
+      translate(
+        calc(((var(--columns) - 1) / 2 - var(--column)) * 100%),
+        calc(((var(--rows) - 1) / 2 - var(--row)) * 100%)
+      )
+      rotate(calc(var(--column) * 70deg - var(--row) * 110deg - 50deg))
+      scale(0.3);
+  }
+}
+
+@keyframes atchoo {
+  from { opacity: 1; scale: 0.3; rotate: -14deg }
+  20%, 65% { opacity: 1; scale: 1; rotate: -6deg }
+  to { scale: 1.3; rotate: -6deg }
+}

@@ -100,6 +100,7 @@ pub view Board() {
         />
       }
       if play.hint is some(move) { <HintMarks move={move} shape={play.shape}/> }
+      <p class="atchoo" aria-hidden="true">"Atchoo!"</p>
     </div>
   </div>
 }
