@@ -26,3 +26,8 @@ test "the sound can be switched off in the middle of a game, and stays off" {
   tab.reload()
   expect tab.attribute("Sound", "aria-pressed") == "false"
 }
+
+test "nothing goes wrong when the page is used at random" {
+  set_time_limit(120s)
+  open_at(:stop(:farmyard)).run_random_steps(80)
+}

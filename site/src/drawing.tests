@@ -1,0 +1,79 @@
+// These work the census out again from nothing but where the heads and bodies are on the screen.
+import test_tabs { BoundingBox, BrowserTab, css }
+import ./player { census_lines, follow_hints, open_at, spot }
+import ./rules/animals { Animal }
+
+with test_tabs
+
+data Drawn { animal: Animal, x: F64, y: F64 }
+
+fn middle(box: BoundingBox) -> (F64, F64) { (box.x + box.width / 2.0, box.y + box.height / 2.0) }
+
+fn drawn(tab: BrowserTab, part: Str) -> List<Drawn> {
+  Animal.all.flat_map(animal => {
+    halves = css(".board .{part}.{animal.name}")
+    boxes = if tab.count(halves) > 0 { tab.bounding_boxes(halves) } else { [] }
+    boxes.map(box => Drawn { animal, x: middle(box).0, y: middle(box).1 })
+  })
+}
+
+// Halves that share a seam are in line with each other, and less than half a tile apart.
+fn creatures_on_screen(tab: BrowserTab) -> List<Text> {
+  tile = tab.bounding_box(spot(0)).width
+  bodies = drawn(tab, "body")
+  var found = List<Text>()
+  for head in drawn(tab, "head") {
+    for body in bodies {
+      (across, down) = ((head.x - body.x).abs(), (head.y - body.y).abs())
+      if min(across, down) < 0.1 * tile and max(across, down) < 0.48 * tile {
+        found.push("{head.animal.name}/{body.animal.name}")
+      }
+    }
+  }
+
+  found
+}
+
+fn expected_line(wish: Str, wanted: Int, count: Int) -> Text {
+  if count > wanted { return "{wish}: {count - wanted} too many" }
+  if count < wanted { return "{wish}: {wanted - count} to find" }
+  "{wish}: {if wanted == 0 { "None in sight" } else { "All present" }}"
+}
+
+fn check_bakery(tab: BrowserTab) {
+  made = creatures_on_screen(tab)
+  pig_frogs = made.count(one => one == "pig/frog")
+  frog_cats = made.count(one => one == "frog/cat")
+  frogs = made.count(one => one == "frog/frog")
+  strays = made.size - pig_frogs - frog_cats - frogs
+  expect census_lines(tab)[..3] == [
+    expected_line("3 pig-headed frogs", 3, pig_frogs),
+    expected_line("2 frog-headed cats", 2, frog_cats),
+    expected_line("No ordinary frogs", 0, frogs),
+  ]
+  expect tab.texts(css(".strays .mark")) == [if strays == 0 { "" } else { "+{strays}" }]
+  expect tab.texts(css(".found")) == ["{min(pig_frogs, 3) + min(frog_cats, 2)} of 5 found"]
+  expect tab.count(css(".board .awake")) == 2 * made.size
+
+  surplus =
+    (if pig_frogs > 3 { pig_frogs } else { 0 }) + (if frog_cats > 2 { frog_cats } else { 0 })
+  expect tab.count(css(".board .unwanted")) == 2 * (strays + frogs + surplus)
+}
+
+test "the census agrees with the picture after every move" {
+  set_time_limit(120s)
+  tab = open_at(:stop(:bakery))
+  tab.set_reduced_motion(true)
+  check_bakery(tab)
+  for step in 0..8 {
+    tab.click(spot(step * 5 % 6))
+    check_bakery(tab)
+    tab.drag(spot(step % 6), spot((step + 1 + step % 4) % 6))
+    check_bakery(tab)
+  }
+
+  follow_hints(tab)
+  expect creatures_on_screen(tab).sorted()
+    == ["frog/cat", "frog/cat", "pig/frog", "pig/frog", "pig/frog"]
+  check_bakery(tab)
+}
