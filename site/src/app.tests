@@ -7,7 +7,7 @@ with test_tabs
 test "the census, the board and the buttons all fit the window" {
   set_time_limit(120s)
   tab = open_at(:stop(each(Level.gate, Level.farmyard, Level.hall, Level.green)))
-  (width, height) = each((390, 780), (820, 1180), (1280, 720))
+  (width, height) = each((360, 740), (820, 1180), (1280, 720))
   tab.resize(width, height)
   wait(2s)
   expect not tab.overflows_horizontally(css("html"))

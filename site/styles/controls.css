@@ -33,7 +33,7 @@
   text-align: center;
 }
 
-.page button:not(.plain).hint-button { min-width: 6.2rem; background: #ffd24a }
+.page button:not(.plain).hint-button { min-width: var(--hint-width, 6.2rem); background: #ffd24a }
 .page button:not(.plain).hint-button:hover { background: #ffc41f }
 
 .text-link { display: inline; color: var(--dark-red); font-weight: 700; text-decoration: underline }

@@ -23,6 +23,7 @@
   .likeness { --height: 2.9rem }
   .mark { width: 1.7rem; height: 1.7rem; font-size: 0.68rem }
   .advice { font-size: 0.85rem }
+  .street { --slots: max(var(--marchers), 4) }
 }
 
 /* A phone on its side keeps the two columns, and makes both smaller. */
@@ -32,6 +33,10 @@
   .cloth-mat { --tile: calc((100dvh - 90px) / var(--rows)) }
   .notebook { gap: 0.3rem; padding: 0.6rem 0.8rem }
   .notebook h2 { font-size: 1.1rem }
+  .masthead h1 { font-size: 1.2rem }
+  .table:has(#spot-4) .story:not(:has(button)), .census .tip { display: none }
+  .likeness { --height: 2.3rem }
+  .mark { width: 1.9rem; height: 1.9rem; font-size: 0.75rem }
   .entry { padding: 0 }
   .entry b { font-size: 0.85rem }
 }
@@ -42,5 +47,6 @@
   .page button:has(> .label) { width: 2.6rem; padding: 0 }
   .masthead nav, .controls { gap: 0.3rem }
   .page .controls button { font-size: 0.85rem }
-  .tools button { padding-inline: 0.6rem }
+  .page .controls button:not(:has(> .label)) { padding-inline: 0.5rem }
+  .controls { --hint-width: 4.8rem }
 }

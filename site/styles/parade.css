@@ -55,7 +55,7 @@ dialog.parade > * { margin-block: 0 }
   width: var(--width);
   margin: 0;
   animation: march var(--lap) linear infinite;
-  animation-delay: calc(var(--lap) * ((var(--place) - var(--marchers) / 2) / var(--slots) - 1.42));
+  animation-delay: calc(var(--lap) * ((var(--place) - var(--marchers) / 2) / var(--slots) - 1.3));
 }
 
 .street svg { display: block; overflow: visible }

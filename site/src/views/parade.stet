@@ -6,6 +6,7 @@ import /site/src/choices { Choice }
 import /site/src/lore
 import /site/src/play
 import /site/src/sound
+import ./keys
 
 // This is drawn for as long as the game is won. The parade waits while another dialog is open.
 pub view Celebration(can_begin: Bool) {
@@ -44,11 +45,7 @@ pub view Celebration(can_begin: Bool) {
 }
 
 fn headline(choice: Choice) -> Str {
-  if choice == :stop(:green) {
-    "That's the whole village. Bless you!"
-  } else {
-    "Everyone's accounted for!"
-  }
+  if choice == :stop(:green) { "That's the lot. Bless you!" } else { "Everyone's accounted for!" }
 }
 
 pub fn describe_score(moves: Int, hints: Int) -> Text {
@@ -57,7 +54,14 @@ pub fn describe_score(moves: Int, hints: Int) -> Text {
 }
 
 pub view NextButton(...button) {
-  <button class="primary" on.click={play.go_on()} ...>
+  <button
+    class="primary"
+    on.click={
+      play.go_on()
+      keys.focus_spot(0)
+    }
+    ...
+  >
     "Next puzzle"<Icon name={icons.arrow_right}/>
   </button>
 }

@@ -23,6 +23,7 @@ test "the parade gives the moves and hints, and leads to the next stop" {
   expect tab.texts(css(".parade hgroup p")) == ["3 moves, 1 hint"]
   tab.press("enter")
   expect tab.texts(css("h2")) == ["Pepper Lane"] and tab.is_disabled("Undo")
+  expect tab.is_focused(spot(0))
 }
 
 test "a different layout with the same census wins too" {
