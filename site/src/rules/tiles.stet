@@ -39,6 +39,7 @@ pub fn TileSet.creature_at(self, layout: Layout, edge: Edge) -> Creature? {
   claim (result is not none)
     == (@shape.facing(edge) is some(other)
       and @half_at(layout, edge).part != @half_at(layout, other).part)
+  claim if result is some(creature) { creature.has(@half_at(layout, edge)) }
 
   other = try @shape.facing(edge)
   join(@half_at(layout, edge), @half_at(layout, other))
