@@ -1,5 +1,5 @@
 import test_tabs { css, open_tab, wait }
-import /site/src/player { is_at_start, is_swapped, spot, tile_label }
+import /site/src/player { is_at_start, is_swapped, open_at, spot, tile_label }
 
 with test_tabs
 
@@ -94,4 +94,21 @@ test "a click that slips a little still turns the tile" {
   tab.point_at(css("#board"), 508.0, 103.0)
   tab.pointer_up()
   expect tile_label(tab, 1).contains("top fish head")
+}
+
+test "on a larger board, a drag reaches the row and column that it's dropped on" {
+  tab = open_at(:stop(:bakery))
+  (from, to) = each((0, 5), (4, 2))
+  tab.drag(spot(from), spot(to))
+
+  // The tiles stay in the document in the order that they were dealt.
+  expect tab.attribute(css(".tile:nth-of-type({from + 1})"), "id") == "spot-{to}"
+  expect tab.attribute(css(".tile:nth-of-type({to + 1})"), "id") == "spot-{from}"
+}
+
+test "a finger that rests on a tile doesn't turn it back" {
+  tab = open_tab("/")
+  tab.finger_down(css("#board"), 100.0, 100.0)
+  tab.fire_event(spot(0), "contextmenu")
+  expect is_at_start(tab)
 }

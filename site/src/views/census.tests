@@ -1,5 +1,5 @@
 import test_tabs { css, open_tab }
-import /site/src/player { census_lines, spot }
+import /site/src/player { census_lines, open_at, spot }
 
 with test_tabs
 
@@ -38,4 +38,17 @@ test "a line picks out its own heads and bodies, until it's tapped again or the 
   expect tab.count(css(".rim:not(.dimmed) .head.owl, .rim:not(.dimmed) .body.pig")) == 4
   if each(true, false) { tab.click(line) } else { tab.right_click(spot(1)) }
   expect tab.count(css(".dimmed")) == 0
+}
+
+test "the largest census, as it stands when the board is dealt" {
+  tab = open_at(:stop(:green))
+  expect census_lines(tab) == [
+    "4 owl-headed goats: 3 to find",
+    "4 frog-headed pigs: 4 to find",
+    "3 cat-headed owls: 3 to find",
+    "2 fish-headed frogs: 2 to find",
+    "No ordinary frogs: None in sight",
+    "Nobody else: 6 strays",
+  ]
+  expect tab.texts(css(".found")) == ["1 of 13 found"]
 }

@@ -1,5 +1,5 @@
 import test_tabs { css, open_tab }
-import /site/src/player { census_lines, is_at_start, spot }
+import /site/src/player { census_lines, is_at_start, open_at, spot }
 
 test "a hint names its tiles by row and column" {
   shape = Shape { columns: 3, rows: 2 }
@@ -33,4 +33,13 @@ test "Undo takes a hint away" with test_tabs {
   expect tab.count(css(".hint")) == 1
   tab.click("Undo")
   expect tab.count(css(".hint")) == 0 and tab.is_enabled("Hint")
+}
+
+test "a hint that's been followed doesn't come back when its tile is moved again" with test_tabs {
+  tab = open_at(:stop(:green))
+  tab.click("Hint")
+  expect tab.texts(css(".advice")) == ["Swap row 3, column 4 with row 1, column 1."]
+  while tab.is_visible("Do it") { tab.click("Do it") }
+  tab.click(spot(0))
+  expect tab.count(css(".hint")) == 0
 }

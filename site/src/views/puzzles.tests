@@ -83,3 +83,13 @@ test "two tabs that play at once both keep their wins" {
   first.click("Puzzles")
   expect first.texts(css(".counted b")) == ["1. The Garden Gate", "2. Pepper Lane"]
 }
+
+test "a hint still counts after a visit to another puzzle" {
+  tab = open_tab("/")
+  tab.click("Hint")
+  choose(tab, "The Bakery")
+  choose(tab, "The Garden Gate")
+  tab.right_click(spot(1))
+  tab.click("Puzzles")
+  expect tab.texts(css(".counted small")) == ["1 move, 1 hint"]
+}
