@@ -2,7 +2,7 @@
 import icons { Icon }
 import /site/src/play
 import ./hint { describe_hint }
-import ./parade { NextButton }
+import ./parade { NextButton, parade_delay }
 
 pub view Controls() {
   <p class="advice" role="status">{advice()}</p>
@@ -22,7 +22,7 @@ pub view Controls() {
       <Icon name={icons.skip_back}/><span class="label">"Start over"</span>
     </button>
     if play.is_won {
-      <NextButton/>
+      <Onward/>
     } else {
       <button class="hint-button" on.click={play.help()}>
         <Icon name={icons.lightbulb}/>
@@ -30,6 +30,19 @@ pub view Controls() {
       </button>
     }
   </div>
+}
+
+// This takes the Hint button's place, so it waits a moment, or one click too many would skip the
+// parade.
+view Onward() {
+  var is_ready = false
+
+  task get_ready {
+    await sleep(parade_delay)
+    @is_ready = true
+  }
+
+  <NextButton disabled={not @is_ready}/>
 }
 
 fn advice() -> Text {

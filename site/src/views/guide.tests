@@ -15,7 +15,6 @@ test "the guide starts empty, and a stray on the board doesn't count" with test_
 test "a win writes up each kind of creature once, and a reload keeps them" with test_tabs {
   tab = open_at(:stop(:farmyard))
   follow_hints(tab)
-  tab.click("Next puzzle")
   tab.reload()
   tab.click("Field guide")
   expect tab.texts(css(".panel hgroup p"))[0].starts_with("2 of 36 spotted.")

@@ -8,16 +8,18 @@ import /site/src/play
 import /site/src/sound
 import ./keys
 
+// The last creature gets time to finish its stretch.
+pub const parade_delay = 1400ms
+
 // This is drawn for as long as the game is won. The parade waits while another dialog is open.
 pub view Celebration(can_begin: Bool) {
   var has_begun = false
   var is_parading = false
 
-  // The last creature gets time to finish its stretch.
   task strike_up {
     run while can_begin and not @has_begun
 
-    await sleep(1400ms)
+    await sleep(parade_delay)
     sound.march()
     @is_parading = true
     @has_begun = true

@@ -70,6 +70,17 @@ test "hints still count after starting over, or after a reload" {
 test "a fresh puzzle follows the last stop" {
   tab = open_at(:stop(:green))
   follow_hints(tab)
+  wait(2s)
+  tab.click("See the board")
   tab.click("Next puzzle")
   expect tab.texts(css("h2")) == ["A Sneeze"]
+}
+
+test "one click too many on the last hint doesn't skip the parade" {
+  tab = open_tab("/")
+  tab.click("Hint")
+  tab.double_click("Do it")
+  expect tab.is_disabled("Next puzzle")
+  wait(2s)
+  expect tab.is_visible(role(:dialog, "Parade"))
 }
