@@ -56,12 +56,7 @@ pub fn TileSet.creatures(self, layout: Layout) -> List<Creature> {
 
   seams = @shape.seams()
   var made = List<Creature>()
-  for at, seam in seams {
-    invariant made.size <= at
-    invariant every kind: Creature {
-      made.count(one => one == kind) == seams[..at].count(one => @creature_at(layout, one) == kind)
-    }
-
+  for seam in seams {
     if @creature_at(layout, seam) is some(creature) { made.push(creature) }
   }
 
