@@ -53,6 +53,14 @@ pub fn Game.play(edit self, move: Move) -> Bool {
     @layout == old @layout.after(move) and @moves == old @moves + 1
   }
 
+  // Until they've won, a player can always turn any tile, and swap any two.
+  spec spots = old (@puzzle.set.shape.columns * @puzzle.set.shape.rows)
+  claim result
+    == (not old @is_won() and match move {
+      :swap(one, other) => 0 <= one < spots and 0 <= other < spots and one != other
+      :turn(spot, turns) => 0 <= spot < spots and turns > 0
+    })
+
   claim if not result { identical(self, old self) }
   claim @puzzle == old @puzzle and @guide == old @guide
 

@@ -49,6 +49,13 @@ pub fn Layout.spot_of(self, tile: Int) -> Int {
 
 // A move has to stay on the board, and has to change something.
 pub fn Layout.allows(self, move: Move) -> Bool {
+  // This goes by what would happen to the pieces, so no move that would change one is refused.
+  claim result == match move {
+    :swap(one, other) =>
+      @pieces.get(one) is some(first) and @pieces.get(other) is some(second) and first != second
+    :turn(spot, turns) => @pieces.get(spot) is some(piece) and piece.turned(turns) != piece
+  }
+
   match move {
     :swap(one, other) => 0 <= one < @size() and 0 <= other < @size() and one != other
     :turn(spot, turns) => 0 <= spot < @size() and turns != 0
@@ -57,7 +64,7 @@ pub fn Layout.allows(self, move: Move) -> Bool {
 
 pub fn Layout.after(self, move: Move) -> Layout {
   require @allows(move)
-  claim result.size() == @size()
+  claim result.size() == @size() and result != self
   claim every at in 0..@size() {
     result.pieces[at] == match move {
       :swap(one, other) if at == one => @pieces[other]
@@ -77,5 +84,8 @@ pub fn Layout.after(self, move: Move) -> Layout {
 }
 
 pub fn Piece.turned(self, turns: Turns) -> Piece {
+  claim result.tile == @tile
+  claim result.turns == @turns + turns or result.turns == @turns + turns - 4
+
   Piece { tile: @tile, turns: (@turns + turns) % 4 }
 }

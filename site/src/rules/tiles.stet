@@ -70,3 +70,26 @@ pub proof fn both_sides_agree(set: TileSet, layout: Layout, edge: Edge) {
     set.creature_at(layout, edge) == set.creature_at(layout, other)
   }
 }
+
+// A tile that isn't turned shows its halves as they're listed, and each quarter turn carries every
+// half one side clockwise.
+pub proof fn turns_go_clockwise(set: TileSet, layout: Layout, spot: Int) {
+  require set.fits(layout) and set.shape.has(spot)
+
+  spec piece = layout.pieces[spot]
+  spec before = halves_round(set, layout, spot)
+  claim if piece.turns == 0 { before == set.tiles[piece.tile].halves }
+  claim halves_round(set, layout.after(:turn(spot, 1)), spot)
+    == [before[3], before[0], before[1], before[2]]
+}
+
+spec fn halves_round(set: TileSet, layout: Layout, spot: Int) -> [Half; 4] {
+  require set.fits(layout) and set.shape.has(spot)
+
+  [
+    set.half_at(layout, Edge { spot, side: :top }),
+    set.half_at(layout, Edge { spot, side: :right }),
+    set.half_at(layout, Edge { spot, side: :bottom }),
+    set.half_at(layout, Edge { spot, side: :left }),
+  ]
+}
