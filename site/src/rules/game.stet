@@ -95,5 +95,40 @@ pub fn Game.hint_for(self, spot: Int) -> Move? {
     @layout.allows(move) and distance(@layout.after(move), @guide) < distance(@layout, @guide)
   }
 
+  // It never disturbs a tile that already matches the guide.
+  claim if result is some(move) {
+    every at in 0..@layout.size() {
+      @layout.pieces[at] != @guide.pieces[at]
+        or @layout.after(move).pieces[at] == @layout.pieces[at]
+    }
+  }
+
+  // A swap fetches this spot's tile, and a turn finishes it, so a hint is two moves at most.
+  claim if result is some(move) {
+    match move {
+      :swap(_, _) => @layout.pieces[spot].tile != @guide.pieces[spot].tile
+        and @layout.after(move).pieces[spot].tile == @guide.pieces[spot].tile
+      :turn(_, _) => @layout.after(move).pieces[spot] == @guide.pieces[spot]
+    }
+  }
+
   step_toward(@layout, @guide, spot)
+}
+
+// The page doesn't call this. It's here for its claim, which says that from wherever a game stands,
+// following the hints wins it in at most two moves for each tile.
+fn after_following_hints(start: Game) -> Game {
+  claim result.is_won() and result.moves <= start.moves + 2 * start.layout.size()
+
+  var game = start
+  spec limit = start.moves + 2 * start.layout.size()
+  while game.choose_hint() is some(spot) {
+    invariant game.moves + distance(game.layout, game.guide) <= limit
+
+    while game.hint_for(spot) is some(move) and game.play(move) {
+      invariant game.moves + distance(game.layout, game.guide) <= limit
+    }
+  }
+
+  game
 }

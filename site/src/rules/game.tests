@@ -1,3 +1,4 @@
+import /site/src/choices { Choice }
 import /site/src/levels { Level }
 import ./layout { in_order }
 import ./puzzle { square_puzzle }
@@ -28,6 +29,17 @@ test "following the hints wins every level, in at most two moves for each tile" 
   }
 
   expect game.is_won() and game.moves <= 2 * game.layout.size()
+}
+
+// The claim covers only calls that return, and this shows that the search does, from any mess.
+test "hints win a fresh puzzle, however the player has left it" (seed: u32, mess: List<(u8, u8)>) {
+  var game = Game(Choice.fresh(:sneeze, seed).puzzle())
+  for (one, other) in mess {
+    _ = game.play(:swap(one % 6, other % 6))
+    _ = game.play(:turn(one % 6, other / 6 % 4))
+  }
+
+  expect after_following_hints(game).is_won()
 }
 
 test "a hint finishes the player's own solution, and not the one that was dealt" {

@@ -9,6 +9,8 @@ pub fn gap(piece: Piece, goal: Piece) -> Int {
 
 pub fn distance(layout: Layout, goal: Layout) -> Int {
   require layout.size() == goal.size()
+  claim (result == 0) == (layout == goal)
+  claim 0 <= result <= 2 * layout.size()
 
   gaps(layout.pieces, goal.pieces, layout.size())
 }
@@ -17,6 +19,7 @@ pub fn distance(layout: Layout, goal: Layout) -> Int {
 fn gaps(pieces: [Piece], goal: [Piece], count: Size) -> Int {
   require count <= pieces.size and count <= goal.size
   claim 0 <= result <= 2 * count
+  claim (result == 0) == every at in 0..count { pieces[at] == goal[at] }
 
   if count == 0 { return 0 }
   gaps(pieces, goal, count - 1) + gap(pieces[count - 1], goal[count - 1])
