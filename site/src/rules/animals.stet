@@ -32,6 +32,9 @@ pub fn join(one: Half, other: Half) -> Creature? {
 }
 
 pub fn Creature.has(self, half: Half) -> Bool {
+  claim result
+    == (half == Half { animal: @head, part: :head } or half == Half { animal: @body, part: :body })
+
   half.animal == if half.part == :head { @head } else { @body }
 }
 

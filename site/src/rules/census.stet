@@ -21,10 +21,15 @@ fn has_no_repeats(lines: [Line]) -> Bool {
 
 // Returns none if a creature has two lines, since they could disagree.
 pub fn Census.of(lines: [Line]) -> Census? {
+  claim (result is not none) == has_no_repeats(lines)
+  claim if result is some(census) { census.lines == lines }
+
   if has_no_repeats(lines) { Census { lines } } else { none }
 }
 
 pub fn Census.lists(self, creature: Creature) -> Bool {
+  claim result == any line in @lines { line.creature == creature }
+
   @lines.any(line => line.creature == creature)
 }
 
@@ -43,6 +48,10 @@ pub fn Census.total(self) -> Int { @lines.sum(line => line.wanted) }
 
 // How much of the total has been made. A creature that's surplus doesn't count.
 pub fn Census.found(self, made: [Creature]) -> Int {
+  spec total = @lines.sum(line => line.wanted)
+  claim 0 <= result <= total
+  claim (result == total) == every line in @lines { count_of(line.creature, made) >= line.wanted }
+
   @lines.sum(line => min(line.wanted, count_of(line.creature, made)))
 }
 
@@ -71,4 +80,12 @@ pub fn Census.standing(self, creature: Creature, made: [Creature]) -> Standing {
 
   surplus = count_of(creature, made) - @wanted(creature)
   if surplus < 0 { :too_few } else if surplus == 0 { :exact } else { :too_many }
+}
+
+// The player is never left with a tick on every line and no win, or told of a fault in a board that
+// has won. The last line is "Nobody else".
+pub proof fn all_ticks_mean_a_win(census: Census, made: [Creature]) {
+  claim census.is_met_by(made)
+    == (census.strays(made).is_empty()
+      and every line in census.lines { census.standing(line.creature, made) == :exact })
 }

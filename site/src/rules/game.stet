@@ -18,12 +18,18 @@ pub type Game {
 
 pub fn Game.new(puzzle: Puzzle) -> Game {
   claim not result.is_won()
+  claim result.puzzle == puzzle and result.layout == puzzle.start and result.moves == 0
 
   Game { puzzle, layout: puzzle.start, moves: 0, guide: puzzle.solution }
 }
 
 // Takes up a saved game. Returns none if the layout is for a board of another size.
 pub fn Game.resume(puzzle: Puzzle, layout: Layout, moves: Int) -> Game? {
+  claim (result is not none) == (layout.size() == puzzle.set.shape.size())
+  claim if result is some(game) {
+    game.puzzle == puzzle and game.layout == layout and game.moves == moves
+  }
+
   if puzzle.set.fits(layout) {
     Game { puzzle, layout, moves, guide: puzzle.solution }
   } else {
@@ -42,6 +48,13 @@ pub fn Game.newcomer_since(self, before: Game) -> Creature? {
 pub fn Game.is_won(self) -> Bool {
   claim result
     == every kind: Creature { count_of(kind, @creatures()) == @puzzle.census.wanted(kind) }
+
+  // This counts the seams themselves, so it doesn't lean on `count_of` as the code does.
+  spec set = @puzzle.set
+  claim result == every kind: Creature {
+    set.shape.seams().count(seam => set.creature_at(@layout, seam) == kind)
+      == @puzzle.census.wanted(kind)
+  }
 
   @puzzle.is_solved_by(@layout)
 }

@@ -16,6 +16,12 @@ pub type Puzzle {
 
 // Whatever made the puzzle, this checks it.
 pub fn Puzzle.of(set: TileSet, census: Census, start: Layout, solution: Layout) -> Puzzle? {
+  claim (result is not none)
+    == (solves(set, census, solution) and set.fits(start) and not solves(set, census, start))
+  claim if result is some(puzzle) {
+    puzzle.set == set and puzzle.census == census and puzzle.start == start
+  }
+
   if not solves(set, census, solution) { return none }
   if not set.fits(start) or solves(set, census, start) { return none }
   Puzzle { set, census, start, solution }

@@ -47,6 +47,15 @@ pub fn Shape.facing(self, edge: Edge) -> Edge? {
     @has(other.spot) and @column(other.spot) == column and @row(other.spot) == row
   }
 
+  // This says the same in the spots' own numbers, without the helpers that the code uses.
+  claim result == match edge.side {
+    :top if edge.spot >= @columns => Edge { spot: edge.spot - @columns, side: :bottom }
+    :bottom if edge.spot < @columns * (@rows - 1) => Edge { spot: edge.spot + @columns, side: :top }
+    :left if edge.spot % @columns > 0 => Edge { spot: edge.spot - 1, side: :right }
+    :right if edge.spot % @columns < @columns - 1 => Edge { spot: edge.spot + 1, side: :left }
+    else => none
+  }
+
   Edge {
     spot: try @spot_at(@column(edge.spot) + edge.side.across, @row(edge.spot) + edge.side.down),
     side: edge.side.opposite(),
