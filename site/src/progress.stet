@@ -24,6 +24,42 @@ pub data Progress {
 pub Progress is Json
 
 pub fn Progress.record(edit self, choice: Choice, game: Game, hints: Size) {
+  // This game is saved just as it stands.
+  claim @current == choice
+  claim @bookmark(choice) is some(mark)
+    and mark.pieces == game.layout.pieces
+    and mark.moves == game.moves
+    and mark.hints == hints
+    and mark.is_won == game.is_won()
+
+  // It costs the player no other board, except the last fresh one of the same strength.
+  claim every other: Choice {
+    if not share_a_place(other, choice) { @bookmark(other) == old @bookmark(other) }
+  }
+
+  // A score comes only from a win at its own stop, and has that game's hints on it.
+  claim every level: Level {
+    @score(level) == old @score(level)
+      or (choice == :stop(level)
+        and game.is_won()
+        and @score(level) is some(best)
+        and best.moves == game.moves
+        and best.hints == hints)
+  }
+
+  // The score that's kept is no worse than the old one, so a star is never lost, or than this win.
+  claim every level: Level {
+    if old @score(level) is some(was) { @has_scored(level, was.hints, was.moves) }
+  }
+
+  claim if choice is :stop(level) and game.is_won() { @has_scored(level, hints, game.moves) }
+
+  // The field guide gains the creatures of a board that's won, and no others, and loses nobody.
+  claim every kind: Creature {
+    @sightings.has(kind)
+      == (old @sightings.has(kind) or (game.is_won() and game.creatures().has(kind)))
+  }
+
   (moves, is_won) = (Size(game.moves), game.is_won())
   @current = choice
   @bookmarks.retain(bookmark => not share_a_place(bookmark.choice, choice))
@@ -36,7 +72,15 @@ pub fn Progress.record(edit self, choice: Choice, game: Game, hints: Size) {
   }
 }
 
+spec fn Progress.has_scored(self, level: Level, hints: Int, moves: Int) -> Bool {
+  @score(level) is some(best)
+    and (best.hints < hints or (best.hints == hints and best.moves <= moves))
+}
+
 fn share_a_place(one: Choice, other: Choice) -> Bool {
+  claim if one is :stop(_) or other is :stop(_) { result == (one == other) }
+  claim if one is :fresh(first, _) and other is :fresh(second, _) { result == (first == second) }
+
   match (one, other) {
     (:fresh(strength, _), :fresh(other_strength, _)) => strength == other_strength
     else => one == other
@@ -54,10 +98,16 @@ fn Progress.keep_if_best(edit self, score: Score) {
 }
 
 pub fn Progress.score(self, level: Level) -> Score? {
+  claim (result is none) == every score in @scores { score.level != level }
+  claim if result is some(score) { @scores.has(score) and score.level == level }
+
   @scores.first_where(score => score.level == level)
 }
 
 pub fn Progress.bookmark(self, choice: Choice) -> Bookmark? {
+  claim (result is none) == every mark in @bookmarks { mark.choice != choice }
+  claim if result is some(mark) { @bookmarks.has(mark) and mark.choice == choice }
+
   @bookmarks.first_where(bookmark => bookmark.choice == choice)
 }
 
@@ -70,5 +120,7 @@ pub fn Progress.unfinished(self, strength: Strength) -> Choice? {
 
 // Returns none if what was saved isn't a layout of this puzzle's tiles.
 pub fn Bookmark.game(self) -> Game? {
+  claim if result is some(game) { game.layout.pieces == @pieces and game.moves == @moves }
+
   Game.resume(@choice.puzzle(), try Layout.of(@pieces), @moves)
 }
