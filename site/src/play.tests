@@ -16,6 +16,15 @@ test "a reload keeps the board as it was left, even after an Undo" {
   expect is_at_start(tab)
 }
 
+test "a reload keeps a move that Redo has put back" {
+  tab = open_tab("/")
+  tab.click(spot(1))
+  tab.click("Undo")
+  tab.press("ctrl+shift+z")
+  tab.reload()
+  expect tile_label(tab, 1).contains("top fish head")
+}
+
 test "a reload keeps a fresh puzzle, and Deal another replaces it" {
   tab = open_at(:fresh(:sneeze, 5))
   first = tile_label(tab, 0)

@@ -37,3 +37,12 @@ pub fn is_swapped(tab: BrowserTab) -> Bool {
 pub fn follow_hints(tab: BrowserTab) {
   while not tab.is_visible("The census is complete.") { tab.press("h") }
 }
+
+pub fn choose(tab: BrowserTab, title: Str) {
+  tab.click("Puzzles")
+  tab.click(css(".stop", showing: title))
+}
+
+pub fn saved_progress(tab: BrowserTab) -> Progress {
+  json.try_decode<Progress>(tab.stored(:local, "progress") else "") else Progress {}
+}

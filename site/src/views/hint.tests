@@ -1,5 +1,5 @@
 import test_tabs { css, open_tab }
-import /site/src/player { census_lines, is_at_start, open_at, spot }
+import /site/src/player { census_lines, is_at_start, open_at, saved_progress, spot }
 
 test "a hint names its tiles by row and column" {
   shape = Shape { columns: 3, rows: 2 }
@@ -42,4 +42,16 @@ test "a hint that's been followed doesn't come back when its tile is moved again
   while tab.is_visible("Do it") { tab.click("Do it") }
   tab.click(spot(0))
   expect tab.count(css(".hint")) == 0
+}
+
+test "one hint pays for both the swap and the turn that see its tile into place" with test_tabs {
+  tab = open_at(:stop(:green))
+  tab.click("Hint")
+  expect tab.texts(css(".advice")) == ["Swap row 3, column 4 with row 1, column 1."]
+  tab.click("Do it")
+  expect tab.texts(css(".advice")) == ["Turn the tile at row 1, column 1 once."]
+  tab.click("Do it")
+  expect saved_progress(tab).bookmarks.map(mark => (mark.moves, mark.hints)) == [(2, 1)]
+  tab.click("Hint")
+  expect saved_progress(tab).bookmarks.map(mark => (mark.moves, mark.hints)) == [(2, 2)]
 }

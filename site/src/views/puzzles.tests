@@ -1,12 +1,7 @@
-import test_tabs { BrowserTab, css, open_tab, role, wait }
-import /site/src/player { follow_hints, is_at_start, open_at, spot, tile_label }
+import test_tabs { css, open_tab, role, wait }
+import /site/src/player { choose, follow_hints, is_at_start, open_at, spot, tile_label }
 
 with test_tabs
-
-fn choose(tab: BrowserTab, title: Str) {
-  tab.click("Puzzles")
-  tab.click(css(".stop", showing: title))
-}
 
 test "each puzzle is taken up where it was left, without the last one's Undo or marks" {
   tab = open_tab("/")
@@ -42,6 +37,20 @@ test "a win is listed with its score, and has a star only if no hint was used" {
   expect tab.texts(css(".counted small"))
     == [if used_hint { "1 move, 1 hint" } else { "1 move, no hints" }]
   expect tab.count(css(".star")) == if used_hint { 0 } else { 1 }
+}
+
+test "a hint stays on the score through Undo and Redo, so the win has no star" {
+  tab = open_tab("/")
+  tab.click(spot(0))
+  tab.click("Hint")
+  tab.click("Undo")
+  is_redone = each(false, true)
+  if is_redone { tab.press("ctrl+shift+z") }
+  tab.right_click(spot(1))
+  tab.click("Puzzles")
+  expect tab.texts(css(".counted small"))
+    == [if is_redone { "2 moves, 1 hint" } else { "1 move, 1 hint" }]
+  expect tab.count(css(".star")) == 0
 }
 
 test "a stop that's been won starts afresh when it's chosen again" {
