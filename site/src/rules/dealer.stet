@@ -10,8 +10,8 @@ import ./tiles { Tile, TileSet }
 
 const max_attempts = 500
 
-// The same seed always gives the same puzzle. Returns none if the census is empty or too large for
-// the board.
+// The same seed always gives the same puzzle, and saved games rely on that from one version to the
+// next. Returns none if the census is empty or too large for the board.
 pub fn deal(shape: Shape, census: Census, seed: Int) -> Puzzle? {
   if not (1 <= census.total() <= shape.seams().size) { return none }
 
