@@ -1,6 +1,7 @@
-// These work the census out again from nothing but where the heads and bodies are on the screen.
+// These work the census and the hints out again from nothing but where things are on the screen.
 import test_tabs { BoundingBox, BrowserTab, css }
-import ./player { census_lines, follow_hints, open_at, spot }
+import ./levels { Level }
+import ./player { census_lines, follow_hints, open_at, spot, tile_label }
 import ./rules/animals { Animal }
 
 with test_tabs
@@ -76,4 +77,62 @@ test "the census agrees with the picture after every move" {
   expect creatures_on_screen(tab).sorted()
     == ["frog/cat", "frog/cat", "pig/frog", "pig/frog", "pig/frog"]
   check_bakery(tab)
+}
+
+// The square that a box's middle is in, counted from the board's top left corner.
+fn place_of(x: F64, y: F64, board: BoundingBox, level: Level) -> Text {
+  tile = board.width / F64(level.columns)
+  (column, row) = ((x - board.x) / tile + 0.5, (y - board.y) / tile + 0.5)
+  expect (column - column.round()).abs() < 0.05 and (row - row.round()).abs() < 0.05
+  "row {row.to_fixed(0)}, column {column.to_fixed(0)}"
+}
+
+fn places_of(tab: BrowserTab, target: Str, level: Level) -> List<Text> {
+  board = tab.bounding_box(css("#board"))
+  tab.bounding_boxes(target).map(box => place_of(middle(box).0, middle(box).1, board, level))
+}
+
+// Reads a hint from its marks alone.
+fn hint_on_screen(tab: BrowserTab, level: Level) -> Text {
+  places = places_of(tab, css(".hint-frame"), level)
+  if places is [place] {
+    turns = tab.texts(css(".hint text"))[0].to_int() else panic("the badge has no number")
+    return "Turn the tile at {place} {["once", "twice", "three times"][turns - 1]}."
+  }
+
+  // The trail runs from the middle of one frame to the middle of the other.
+  expect places.size == 2
+  ends = tab.bounding_boxes(css(".hint-frame")).map(middle)
+  for trail in tab.bounding_boxes(css(".hint-trail, .hint-dots")) {
+    expect (middle(trail).0 - (ends[0].0 + ends[1].0) / 2.0).abs() < 2.0
+    expect (middle(trail).1 - (ends[0].1 + ends[1].1) / 2.0).abs() < 2.0
+  }
+
+  "Swap {places[0]} with {places[1]}."
+}
+
+test "every hint is drawn on the tiles that its words name" {
+  set_time_limit(120s)
+  level = Level.green
+  tab = open_at(:stop(level))
+  tab.set_reduced_motion(true)
+  for at in 0..level.columns * level.rows {
+    expect tile_label(tab, at).lower_ascii().starts_with(places_of(tab, spot(at), level)[0])
+  }
+
+  var said = ""
+  while not tab.is_visible("The census is complete.") {
+    if tab.is_visible("Do it") {
+      advice = tab.texts(css(".advice"))[0]
+      expect hint_on_screen(tab, level) == advice
+      said.add(advice)
+    }
+
+    tab.press("h")
+  }
+
+  // The hints have to have gone beyond the first row and column for this to have shown anything.
+  for words in ["Swap row {level.rows}", "at row {level.rows}", "column {level.columns}"] {
+    expect said.contains(words)
+  }
 }
