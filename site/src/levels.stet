@@ -1,7 +1,7 @@
 // The walk through the village. Each stop has a census that's written here, and tiles that are
 // dealt from its seed. The seeds were chosen by estimating how many solutions each gives, so that
-// the walk gets harder gradually. Saves name a puzzle only by its stop, so its size, seed and census
-// have to stay as they are.
+// the walk gets harder gradually. Saves name a puzzle only by its stop, so its size, seed and
+// census have to stay as they are.
 import ./rules/animals { Animal, Creature }
 import ./rules/census { Census, Line }
 import ./rules/dealer

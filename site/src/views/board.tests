@@ -14,6 +14,14 @@ test "the first board draws its halves, and only the joined ones are awake" {
   expect tab.count(css("#spot-1 .awake.unwanted .head.fish")) == 1
 }
 
+test "a creature's eyes are open, and a loose head's are shut" {
+  tab = open_tab("/")
+  expect tab.is_visible(css(".board .awake .eye-open"))
+  expect not tab.is_visible(css(".board .awake .eye-shut"))
+  expect tab.is_visible(css(".rim:not(.awake) .eye-shut"))
+  expect not tab.is_visible(css(".rim:not(.awake) .eye-open"))
+}
+
 test "a click turns a tile clockwise, and two bodies go back to sleep" {
   tab = open_tab("/")
   tab.click(spot(1))
