@@ -90,10 +90,18 @@ def check_stretching(page):
         assert stretches and stretches[0] < 1 and stretches[-1] > 5, f"a half stretches at {stretches}"
 
 
+def check_swinging(page, selector):
+    """Checks that limbs move of their own accord, and not just along with their bodies."""
+    limbs = page.run(f"""[...document.querySelectorAll({json.dumps(selector)})].map(limb =>
+      limb.getAnimations().some(animation => animation.playState === "running"))""")
+    assert limbs and all(limbs), f"{selector} doesn't move"
+
+
 def creatures_blink_and_stretch_and_loose_halves_lie_still(page):
     open_stop(page, 12)
     check_blinking(page, ".rim.awake .eye-open")
     check_stretching(page)
+    check_swinging(page, ".rim.awake .arm")
     for boxes in film(page, ".rim:not(.awake) .half", 3):
         assert is_still(boxes), "a half that isn't joined moves"
 
@@ -115,6 +123,7 @@ def check_parade(page, stop, marchers, width, height):
 
     assert all(are_apart(frame) for frame in zip(*films)), "marchers overlap"
     check_blinking(page, ".street .eye-open")
+    check_swinging(page, ".street .leg, .street .bounce")
     shown = page.run("[...document.querySelectorAll('.rim.awake .half')]"
                      ".filter(half => half.checkVisibility({ opacityProperty: true })).length")
     assert shown == 0, "a creature is still on the board"
@@ -130,7 +139,7 @@ def the_largest_parade_marches_off_a_phone(page):
 
 def nothing_moves_for_someone_who_asks_for_less_motion(page):
     open_stop(page, 3, motion="reduce")
-    assert all(is_still(boxes) for boxes in film(page, ".rim .half, .rim .eye-open", 3))
+    assert all(is_still(boxes) for boxes in film(page, ".rim .half, .rim .eye-open", 3)), "a half moves"
     win(page)
     films = film(page, ".street li", 3)
     assert all(is_still(boxes) for boxes in films), "a marcher moves"

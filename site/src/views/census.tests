@@ -52,3 +52,10 @@ test "the largest census, as it stands when the board is dealt" {
   ]
   expect tab.texts(css(".found")) == ["1 of 13 found"]
 }
+
+test "a line that has too many is marked with its surplus" {
+  tab = open_at(:stop(:library))
+  for number in [1, 2, 4, 4] { tab.click(spot(number)) }
+  expect census_lines(tab)[2] == "1 goat-headed cat: 1 too many"
+  expect tab.texts(css(".mark")) == ["0/2", "0/1", "+1", "+1", "+3"]
+}

@@ -35,6 +35,27 @@ test "Undo takes a hint away" with test_tabs {
   expect tab.count(css(".hint")) == 0 and tab.is_enabled("Hint")
 }
 
+test "Redo and Start over take a hint away too, and put down a picked tile" with test_tabs {
+  tab = open_tab("/")
+  for _ in 0..2 { tab.click(spot(0)) }
+  tab.click("Undo")
+  tab.click("Hint")
+  tab.press_in(spot(0), "s")
+  expect tab.count(css(".hint, .picked")) == 2
+  if each(true, false) { tab.press("ctrl+shift+z") } else { tab.click("Start over") }
+  expect tab.count(css(".hint, .picked")) == 0
+}
+
+test "a win by another way takes the hint off the board" with test_tabs {
+  tab = open_tab("/")
+  tab.click("Hint")
+  for number in [0, 1] { tab.press_in(spot(number), "s") }
+  tab.click(spot(0))
+  expect tab.count(css(".hint")) == 1
+  tab.right_click(spot(1))
+  expect tab.is_visible("The census is complete.") and tab.count(css(".hint")) == 0
+}
+
 test "a hint that's been followed doesn't come back when its tile is moved again" with test_tabs {
   tab = open_at(:stop(:green))
   tab.click("Hint")

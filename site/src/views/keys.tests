@@ -1,5 +1,5 @@
 import test_tabs { css, open_tab }
-import /site/src/player { is_at_start, is_swapped, spot, tile_label }
+import /site/src/player { is_at_start, is_swapped, open_at, spot, tile_label }
 
 with test_tabs
 
@@ -12,6 +12,13 @@ test "the arrows move between tiles and stop at the rim" {
   tab.press("down")
   expect tab.is_focused(spot(1))
   expect tab.count(css(".tile[tabindex='0']")) == 1 and tab.attribute(spot(1), "tabindex") == "0"
+}
+
+test "on a larger board, each arrow goes its own way" {
+  tab = open_at(:stop(:school))
+  (key, reached) = each(("up", 1), ("down", 7), ("left", 3), ("right", 5))
+  tab.press_in(spot(4), key)
+  expect tab.is_focused(spot(reached))
 }
 
 test "R or Enter turns a tile, and Shift+R turns it back" {

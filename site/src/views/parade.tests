@@ -1,5 +1,6 @@
 import test_tabs { css, open_tab, role, wait }
-import /site/src/player { follow_hints, is_at_start, open_at, spot, tile_label }
+import /site/src/choices { Strength }
+import /site/src/player { choose, follow_hints, is_at_start, open_at, spot, tile_label }
 
 with test_tabs
 
@@ -74,6 +75,28 @@ test "a fresh puzzle follows the last stop" {
   tab.click("See the board")
   tab.click("Next puzzle")
   expect tab.texts(css("h2")) == ["A Sneeze"]
+}
+
+test "the last stop leads to the fresh puzzle that's under way, and doesn't deal over it" {
+  tab = open_at(:fresh(:sneeze, 5))
+  tab.click(spot(0))
+  left = tile_label(tab, 0)
+  choose(tab, "The Village Green")
+  follow_hints(tab)
+  wait(2s)
+  tab.press("enter")
+  expect tile_label(tab, 0) == left
+}
+
+test "a fresh puzzle is followed by another of the same size" {
+  strength = each(Strength.all)
+  tab = open_at(:fresh(strength, 5))
+  first = tile_label(tab, 0)
+  follow_hints(tab)
+  wait(2s)
+  tab.press("enter")
+  expect tab.texts(css("h2")) == [strength.title]
+  expect tab.is_enabled("Hint") and tile_label(tab, 0) != first
 }
 
 test "one click too many on the last hint doesn't skip the parade" {

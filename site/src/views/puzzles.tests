@@ -1,5 +1,6 @@
 import test_tabs { css, open_tab, role, wait }
-import /site/src/player { choose, follow_hints, is_at_start, open_at, spot, tile_label }
+import /site/src/player { choose, follow_hints, is_at_start, open_at, open_with, spot, tile_label }
+import /site/src/progress { Progress, Score }
 
 with test_tabs
 
@@ -7,10 +8,12 @@ test "each puzzle is taken up where it was left, without the last one's Undo or 
   tab = open_tab("/")
   tab.click(spot(1))
   tab.click("Hint")
+  tab.click(css(".entry", showing: "1 owl-headed pig"))
   tab.press_in(spot(0), "s")
+  expect tab.count(css(".dimmed")) > 0
   choose(tab, "The Bakery")
   expect tab.texts(css("h2")) == ["The Bakery"] and tab.count(css(".tile")) == 6
-  expect tab.is_disabled("Undo") and tab.count(css(".picked, .hint")) == 0
+  expect tab.is_disabled("Undo") and tab.count(css(".picked, .hint, .dimmed")) == 0
   choose(tab, "The Garden Gate")
   expect tile_label(tab, 1).contains("top fish head")
 }
@@ -37,6 +40,21 @@ test "a win is listed with its score, and has a star only if no hint was used" {
   expect tab.texts(css(".counted small"))
     == [if used_hint { "1 move, 1 hint" } else { "1 move, no hints" }]
   expect tab.count(css(".star")) == if used_hint { 0 } else { 1 }
+}
+
+test "each stop shows its own score, and only those with no hints have stars" {
+  tab = open_with(Progress {
+    scores: [
+      Score { level: :pond, moves: 3, hints: 2 },
+      Score { level: :lane, moves: 40, hints: 0 },
+      Score { level: :green, moves: 20, hints: 12 },
+    ],
+  })
+
+  tab.click("Puzzles")
+  expect tab.texts(css(".counted small"))
+    == ["40 moves, no hints", "3 moves, 2 hints", "20 moves, 12 hints"]
+  expect tab.texts(css(".stop:has(.star) b")) == ["2. Pepper Lane"]
 }
 
 test "a hint stays on the score through Undo and Redo, so the win has no star" {
