@@ -4,10 +4,11 @@ A tile puzzle in a web page. A sneeze has scattered everybody's heads, and any h
 
 It's written in Stet, whose pages are experimental, and has been tried only in Chromium.
 
-    stet run --watch    # serves it at http://127.0.0.1:8080
-    stet test           # runs the tests, some of which need Chromium
-    stet prove          # proves the claims
-    stet release        # writes the site to site/dist
+    stet run --watch       # serves it at http://127.0.0.1:8080
+    stet test              # runs the tests, some of which need Chromium
+    stet test --scripts    # also checks the animations, which needs Python 3.10
+    stet prove             # proves the claims
+    stet release           # writes the site to site/dist
 
 ## Playing
 
@@ -23,27 +24,39 @@ It's written in Stet, whose pages are experimental, and has been tried only in C
 - Any layout with the right census wins. A board that's won takes no more moves until it's started over.
 - Hints come from a solution that the page has verified. It looks for the one nearest to the player's layout. On a large board that search may give up, and the hints then lead to the nearest that it knows.
 - Hints stay on a game's score through Undo, Start over and a reload.
-- Boards, best scores and sightings are kept in the browser. Undo's history isn't. If two tabs play the same puzzle, the last to save is the one that's kept.
+- Boards, best scores and sightings are kept in the browser. Undo's history isn't. If two tabs play the same puzzle, the last to save is the one that's kept, along with its count of hints.
+- A save names its puzzle only by its stop or its seed, so what those deal must never change.
 
 ## What's proved
 
-These claims are in site/src/rules, and hold for every board, on calls that return.
+These claims are in site/src/rules and site/src/progress.stet. They hold for every board, on calls that return. None of them covers the page's handlers in play.stet, or what's drawn.
 
 - A seam makes a creature exactly when a head meets a body there, and it's made of those two halves. Every inner seam is counted once, and both of its tiles agree on what it makes.
-- A game is won exactly when each of the 36 kinds of creature is on the board as many times as the census wants.
-- A move never loses or doubles a tile, and changes only the spots that it names. A move is refused only if it's off the board, does nothing, or comes after the win.
-- No puzzle exists without a solution, or starts out solved. The dealer isn't proved, so this is checked on every deal.
-- The layout that hints lead to is always a solution. The search isn't proved, so what it finds is checked on every hint.
-- A game that isn't won always has a hint. A hint's move is legal, brings the board strictly nearer to that solution, and disturbs no tile that already matches it. Asking for a hint never changes to a solution that's further away.
+- A game is won exactly when each of the 36 kinds of creature is on as many seams as the census wants. That's also exactly when every line of the census is met and there are no strays.
+- A move never loses or doubles a tile, and changes only the spots that it names. A quarter turn carries each half one side clockwise.
+- Until a game is won, any tile can be turned and any two can be swapped, and each such move changes the board. All other moves are refused, and change nothing.
+- A game that isn't won always has a hint. A hint's move is legal, brings the board strictly nearer to the solution that the hints lead to, and disturbs no tile that already matches it. It fetches the right tile to its spot, or turns it the right way round. Asking for a hint never changes to a solution that's further away.
+- From any layout, following the hints wins in at most two moves a tile.
+- A save records the layout, moves and hints that it's given, and a board that's taken up again has the layout and moves that were recorded. It leaves every other board alone, except that a fresh puzzle replaces the last of its size.
+- A best score comes only from a win at that stop, has that game's moves and hints, and never gets worse. The field guide gains just the creatures of a board that's won, and loses none.
+
+## What's checked as it runs
+
+The dealer and the search aren't proved. It's proved that nothing of theirs is used until it has passed these checks.
+
+- On every deal, the puzzle has a solution and doesn't start out solved.
+- On every hint, the layout that it leads to is a solution.
 
 ## What's only tested
 
-- Which half a turned tile shows on each side.
-- That the dealer succeeds, for the twelve stops and for generated seeds, and that hints win each stop in at most two moves a tile.
+- That the dealer succeeds, for the twelve stops and for generated seeds.
+- That each stop and seed still deals what it always has. The twelve stops are written out, 1,500 seeds are covered by checksums, and a real save is opened in the page.
 - That the search finds the nearest solution. On boards of up to four tiles, it's compared with trying every layout.
-- Everything on the screen, including the figures beside the census. One test works those out again from where the heads and bodies are drawn. Others cover the mouse, touch, keys, interrupted drags, Undo, scores, saving, damaged saves, two tabs and small windows.
+- Counting hints, Undo, Redo, Start over, and that the page saves the game in hand after each step. Generated sessions on the first two stops are compared with a plain model of the rules above.
+- Everything on the screen, including the stars and the figures beside the census. One test works those figures out again from where the heads and bodies are drawn, and another reads each hint back from its marks. Others cover the mouse, touch, keys, interrupted drags, damaged saves, two tabs and small windows.
+- That creatures open their eyes, blink, stretch and march off, and keep still for someone who asks for less motion. Page tests hold animations still, so test/motion.py measures them on the built site.
 
-The blinking, stretching and marching have no tests, and were only looked at in still pictures. Nobody has listened to the sound.
+No test looks at the colors, at whether a drawing resembles its animal, or at the sound, which nobody has listened to.
 
 ## Where things are
 
