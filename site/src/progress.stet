@@ -32,6 +32,11 @@ pub fn Progress.record(edit self, choice: Choice, game: Game, hints: Size) {
     and mark.hints == hints
     and mark.is_won == game.is_won()
 
+  // Whatever count it's given, a game that's under way loses no hint.
+  claim if old @bookmark(choice) is some(was) and not was.is_won {
+    @bookmark(choice) is some(mark) and mark.hints >= was.hints
+  }
+
   // It costs the player no other board, except the last fresh one of the same strength.
   claim every other: Choice {
     if not share_a_place(other, choice) { @bookmark(other) == old @bookmark(other) }

@@ -210,3 +210,41 @@ test "they agree through a session that takes every kind of step with a hint on 
     :undo, :turn(2), :redo, :change_stop, :turn(1), :turn(1),
   ])
 }
+
+// Each step is taken in the first tab or in the second.
+type SharedSteps = List<(Bool, Step)> where it.size <= 8
+
+// There's one game, whichever tab it's played in. A tab can't undo past the other's change.
+fn Model.hear_of(edit self, other: Model) {
+  if (@board, @hints) != (other.board, other.hints) { @forget_history() }
+  @board = other.board
+  @hints = other.hints
+  @best = other.best
+}
+
+fn play_shared_session(steps: [(Bool, Step)]) {
+  first = open_tab("/")
+  first.click("Sound")
+  choose(first, Level.lane.title)
+  tabs = [first, open_tab("/")]
+  var models = tabs.map(tab => Model.new(:lane, tab))
+  for (is_second, step) in steps {
+    at = if is_second { 1 } else { 0 }
+    take_step(tabs[at], edit models[at], step)
+    models[1 - at].hear_of(copy models[at])
+    for index, tab in tabs { compare(tab, models[index]) }
+  }
+}
+
+test "two tabs on one puzzle play one game between them" (steps: SharedSteps) {
+  play_shared_session(steps)
+}
+
+test "they do so through Undo, a reload, a win and the game after it" {
+  play_shared_session([
+    (false, :turn(0)), (true, :swap(0, 2)), (false, :undo), (true, :undo), (false, :help),
+    (true, :redo), (true, :start_over), (false, :reload), (false, :help), (false, :help),
+    (true, :help), (true, :help), (true, :help), (true, :help), (true, :help), (true, :help),
+    (false, :start_over), (true, :turn(1)),
+  ])
+}
