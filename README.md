@@ -24,7 +24,7 @@ It's written in Stet, whose pages are experimental, and has been tried only in C
 - Any layout with the right census wins. A board that's won takes no more moves until it's started over.
 - Hints come from a solution that the page has verified. It looks for the one nearest to the player's layout. On a large board that search may give up, and the hints then lead to the nearest that it knows.
 - Hints stay on a game's score through Undo, Start over and a reload.
-- Boards, best scores and sightings are kept in the browser. Undo's history isn't. If two tabs play the same puzzle, the last to save is the one that's kept, along with its count of hints.
+- Boards, best scores and sightings are kept in the browser. Undo's history isn't. Two tabs on the same puzzle play one game: each follows the other's moves and hints, and can't undo past them.
 - A save names its puzzle only by its stop or its seed, so what those deal must never change.
 
 ## What's proved
@@ -37,7 +37,7 @@ These claims are in site/src/rules and site/src/progress.stet. They hold for eve
 - Until a game is won, any tile can be turned and any two can be swapped, and each such move changes the board. All other moves are refused, and change nothing.
 - A game that isn't won always has a hint. A hint's move is legal, brings the board strictly nearer to the solution that the hints lead to, and disturbs no tile that already matches it. It fetches the right tile to its spot, or turns it the right way round. Asking for a hint never changes to a solution that's further away.
 - From any layout, following the hints wins in at most two moves a tile.
-- A save records the layout, moves and hints that it's given, and a board that's taken up again has the layout and moves that were recorded. It leaves every other board alone, except that a fresh puzzle replaces the last of its size.
+- A save records the layout and moves that it's given. It records the hints too, and never lowers the count of a game that's under way. A board that's taken up again has the layout and moves that were recorded. A save leaves every other board alone, except that a fresh puzzle replaces the last of its size.
 - A best score comes only from a win at that stop, has that game's moves and hints, and never gets worse. The field guide gains just the creatures of a board that's won, and loses none.
 
 ## What's checked as it runs
@@ -52,7 +52,7 @@ The dealer and the search aren't proved. It's proved that nothing of theirs is u
 - That the dealer succeeds, for the twelve stops and for generated seeds.
 - That each stop and seed still deals what it always has. The twelve stops are written out, 1,500 seeds are covered by checksums, and a real save is opened in the page.
 - That the search finds the nearest solution. On boards of up to four tiles, it's compared with trying every layout.
-- Counting hints, Undo, Redo, Start over, and that the page saves the game in hand after each step. Generated sessions on the first two stops are compared with a plain model of the rules above.
+- Counting hints, Undo, Redo, Start over, and that the page saves the game in hand after each step. Generated sessions on the first two stops, in one tab and in two, are compared with a plain model of the rules above.
 - Everything on the screen, including the stars and the figures beside the census. One test works those figures out again from where the heads and bodies are drawn, and another reads each hint back from its marks. Others cover the mouse, touch, keys, interrupted drags, damaged saves, two tabs and small windows.
 - That creatures open their eyes, blink, stretch and march off, and keep still for someone who asks for less motion. Page tests hold animations still, so test/motion.py measures them on the built site.
 

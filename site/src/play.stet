@@ -8,7 +8,7 @@ import ./rules/game { Game }
 import ./rules/layout { Move }
 import ./sound
 
-live saved = storage.slot("progress", Progress {})
+live saved = storage.slot("progress", Progress {}, on.outside_change: catch_up())
 pub live progress = @saved.value
 
 pub var choice = @progress.current
@@ -39,21 +39,33 @@ pub live hint: Move? = if @hinted_spot is some(spot) { @game.hint_for(spot) } el
 
 // Takes a puzzle up where it was left, or from the start if it was won.
 pub fn open(chosen: Choice) {
-  if @progress.bookmark(chosen) is some(mark) and not mark.is_won and mark.game() is some(left) {
-    begin(chosen, left, mark.hints)
+  if @progress.bookmark(chosen) is some(mark) and not mark.is_won {
+    lay_out(chosen, mark.game() else Game(chosen.puzzle()), mark.hints)
   } else {
-    begin(chosen, Game(chosen.puzzle()), 0)
+    lay_out(chosen, Game(chosen.puzzle()), 0)
   }
+
+  save()
 }
 
-fn begin(chosen: Choice, first: Game, hints: Size) {
+// Follows what another tab has done to this puzzle, which the next save here would otherwise erase.
+fn catch_up() {
+  mark = @progress.in_place_of(@choice) else return
+  theirs = mark.game() else return
+  is_same = mark.choice == @choice
+    and theirs.layout == @game.layout
+    and theirs.moves == @game.moves
+    and mark.hints == @hints_used
+  if not is_same { lay_out(mark.choice, theirs, mark.hints) }
+}
+
+fn lay_out(chosen: Choice, first: Game, hints: Size) {
   @choice = chosen
   @game = first
   @hints_used = hints
   @history.clear()
   @spotlight = none
   clear_marks()
-  save()
 }
 
 pub fn deal_fresh(strength: Strength) { open(:fresh(strength, u32(Random.below(1_000_000_000)))) }
@@ -70,9 +82,17 @@ pub fn open_fresh(strength: Strength) {
   if @progress.unfinished(strength) is some(left) { open(left) } else { deal_fresh(strength) }
 }
 
+// A frozen tab can miss another's save. Its own step is then given up, rather than all of theirs.
 fn save() {
   (chosen, played, hints) = (@choice, @game, @hints_used)
-  @saved.change(it => it.record(chosen, played, hints))
+  seen = @progress.in_place_of(chosen)
+  is_behind = @saved.change(it => {
+    if it.in_place_of(chosen) is some(newest) and newest != seen { return true }
+    it.record(chosen, played, hints)
+    false
+  })
+
+  if is_behind { catch_up() }
 }
 
 pub fn make(move: Move) {
@@ -102,7 +122,7 @@ pub fn redo() {
 // This is a step like any other, so Undo takes it back. After a win it's a new game, with no hints
 // used.
 pub fn start_over() {
-  if @is_won { return begin(@choice, Game(@game.puzzle), 0) }
+  if @is_won { return open(@choice) }
   clear_marks()
   @history.record(@game)
   @game = Game(@game.puzzle)

@@ -23,7 +23,10 @@ pub data Progress {
 
 pub Progress is Json
 
-pub fn Progress.record(edit self, choice: Choice, game: Game, hints: Size) {
+// `counted` is the caller's count of hints, which may be behind the one that's saved.
+pub fn Progress.record(edit self, choice: Choice, game: Game, counted: Size) {
+  spec hints = max(counted, old @hints_so_far(choice))
+
   // This game is saved just as it stands.
   claim @current == choice
   claim @bookmark(choice) is some(mark)
@@ -66,12 +69,13 @@ pub fn Progress.record(edit self, choice: Choice, game: Game, hints: Size) {
   }
 
   (moves, is_won) = (Size(game.moves), game.is_won())
+  taken = max(counted, @hints_so_far(choice))
   @current = choice
   @bookmarks.retain(bookmark => not share_a_place(bookmark.choice, choice))
-  @bookmarks.push(Bookmark { choice, pieces: game.layout.pieces, moves, hints, is_won })
+  @bookmarks.push(Bookmark { choice, pieces: game.layout.pieces, moves, hints: taken, is_won })
   if not is_won { return }
 
-  if choice is :stop(level) { @keep_if_best(Score { level, moves, hints }) }
+  if choice is :stop(level) { @keep_if_best(Score { level, moves, hints: taken }) }
   for creature in game.creatures() {
     if not @sightings.has(creature) { @sightings.push(creature) }
   }
@@ -114,6 +118,19 @@ pub fn Progress.bookmark(self, choice: Choice) -> Bookmark? {
   claim if result is some(mark) { @bookmarks.has(mark) and mark.choice == choice }
 
   @bookmarks.first_where(bookmark => bookmark.choice == choice)
+}
+
+// A game that's been won is over, so its hints don't count against the next.
+pub fn Progress.hints_so_far(self, choice: Choice) -> Size {
+  claim result == if @bookmark(choice) is some(mark) and not mark.is_won { mark.hints } else { 0 }
+
+  mark = @bookmark(choice) else return 0
+  if mark.is_won { 0 } else { mark.hints }
+}
+
+// The board that saving this puzzle would replace.
+pub fn Progress.in_place_of(self, choice: Choice) -> Bookmark? {
+  @bookmarks.first_where(mark => share_a_place(mark.choice, choice))
 }
 
 // The fresh puzzle of this strength that's been dealt and not yet won.

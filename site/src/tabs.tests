@@ -1,6 +1,9 @@
 // Two tabs with the same puzzle on the table.
+import json
 import test_tabs { css, open_tab }
-import ./player { open_at, saved_progress, spot, tile_label }
+import ./player { choose, is_swapped, open_at, saved_progress, spot, tile_label }
+import ./progress { Bookmark, Progress }
+import ./rules/layout { Piece }
 
 with test_tabs
 
@@ -34,4 +37,26 @@ test "a tab that was left on an old fresh puzzle doesn't erase the one that's be
   second.press_in(spot(5), "r")
   first.reload()
   expect tile_label(first, 0) == turned
+}
+
+test "a save of some other puzzle leaves this tab's hint and its Undo alone" {
+  first = open_at(:stop(:bakery))
+  first.press_in(spot(5), "r")
+  first.click("Hint")
+  second = open_tab("/")
+  choose(second, "The Garden Gate")
+  second.press_in(spot(0), "r")
+  expect first.texts(css("h2")) == ["The Bakery"]
+  expect first.is_enabled("Undo") and first.is_enabled("Do it")
+}
+
+test "a tab that missed the other's save takes it up at its next move, and goes on from there" {
+  tab = open_tab("/")
+  pieces = [Piece { tile: 1 }, Piece { tile: 0 }]
+  bookmark = Bookmark { choice: :stop(:gate), pieces, moves: 1, hints: 0, is_won: false }
+  tab.store(:local, "progress", json.encode(Progress { bookmarks: [bookmark] }), is_heard: false)
+  tab.press_in(spot(0), "r")
+  expect is_swapped(tab) and saved_progress(tab).bookmarks == [bookmark]
+  tab.press_in(spot(0), "r")
+  expect saved_progress(tab).bookmarks.map(mark => mark.moves) == [2]
 }
