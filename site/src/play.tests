@@ -34,6 +34,19 @@ test "a reload keeps a fresh puzzle, and Deal another replaces it" {
   expect tile_label(tab, 0) == second and second != first and tab.count(css(".tile")) == 6
 }
 
+test "Deal another asks before it throws a board's moves away" {
+  tab = open_at(:fresh(:sneeze, 5))
+  tab.press_in(spot(0), "r")
+  turned = tile_label(tab, 0)
+  tab.click("Deal another")
+  expect tile_label(tab, 0) == turned
+  tab.click("Keep playing")
+  expect tile_label(tab, 0) == turned and tab.is_enabled("Undo")
+  tab.click("Deal another")
+  tab.click("Give it up")
+  expect tile_label(tab, 0) != turned and tab.is_disabled("Start over")
+}
+
 test "a saved board that doubles a tile, or is the wrong size, is started again" {
   tiles: List<Int> = each([1, 1], [1, 0, 2], [])
   pieces = tiles.map(tile => Piece { tile, turns: 1 })
