@@ -1,7 +1,9 @@
 import icons { Icon }
+import widgets/dialog
 import widgets/shortcuts { Listener }
 import ./art/village { Village }
 import ./play
+import ./progress { Progress }
 import ./sound
 import ./views/board { Board }
 import ./views/controls { Controls }
@@ -11,6 +13,13 @@ import ./views/keys
 import ./views/notebook { Notebook }
 import ./views/parade { Celebration }
 import ./views/puzzles { Puzzles }
+
+// A new deal replaces the last of its size, so the player's moves on that go only if they say so.
+claim before play.deal_fresh(strength) {
+  Progress.unfinished(_, strength) returned none
+    or Progress.has_work_on(_, strength) returned false
+    or dialog.confirm returned true
+}
 
 type Panel = puzzles | guide | help
 

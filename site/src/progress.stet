@@ -135,9 +135,31 @@ pub fn Progress.in_place_of(self, choice: Choice) -> Bookmark? {
 
 // The fresh puzzle of this strength that's been dealt and not yet won.
 pub fn Progress.unfinished(self, strength: Strength) -> Choice? {
+  claim (result is none) == every mark in @bookmarks { mark.is_won or not mark.is_fresh(strength) }
+  claim if result is some(choice) {
+    any mark in @bookmarks {
+      mark.choice == choice and mark.is_fresh(strength) and not mark.is_won
+    }
+  }
+
   @bookmarks.first_where(
     mark => share_a_place(mark.choice, :fresh(strength, 0)) and not mark.is_won
   )?.choice
+}
+
+// Whether a fresh puzzle of this strength has been begun and not yet won.
+pub fn Progress.has_work_on(self, strength: Strength) -> Bool {
+  claim result == any mark in @bookmarks {
+    mark.is_fresh(strength) and not mark.is_won and mark.moves > 0
+  }
+
+  @bookmarks.any(
+    mark => share_a_place(mark.choice, :fresh(strength, 0)) and not mark.is_won and mark.moves > 0
+  )
+}
+
+spec fn Bookmark.is_fresh(self, strength: Strength) -> Bool {
+  @choice is :fresh(its_strength, _) and its_strength == strength
 }
 
 // Returns none if what was saved isn't a layout of this puzzle's tiles.

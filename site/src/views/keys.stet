@@ -1,4 +1,5 @@
-// The keyboard. These lists feed both the handlers and the help.
+// The keyboard. These lists feed both the handlers and the help. They are live values because the
+// prover stops at a constant list of shortcuts when it checks a claim about the whole page.
 import widgets/shortcuts { Command }
 import /site/src/play
 import /site/src/rules/shape { Edge, Side }
@@ -7,7 +8,7 @@ pub type TileKey = go(Side) | turn | turn_back | pick
 
 pub type GameKey = put_down | hint | undo | redo
 
-pub const tile_keys: List<Command<TileKey>> = [
+pub live tile_keys: List<Command<TileKey>> = [
   Command { id: :go(:top), label: "Go up", keys: "up" },
   Command { id: :go(:bottom), label: "Go down", keys: "down" },
   Command { id: :go(:left), label: "Go left", keys: "left" },
@@ -17,7 +18,7 @@ pub const tile_keys: List<Command<TileKey>> = [
   Command { id: :pick, label: "Pick up, or swap", keys: "s" },
 ]
 
-pub const game_keys: List<Command<GameKey>> = [
+pub live game_keys: List<Command<GameKey>> = [
   Command { id: :put_down, label: "Put it down", keys: "escape" },
   Command { id: :hint, label: "Hint, or do it", keys: "h" },
   Command { id: :undo, label: "Undo", keys: "mod+z" },
