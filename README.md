@@ -24,12 +24,13 @@ It's written in Stet, whose pages are experimental, and has been tried only in C
 - Any layout with the right census wins. A board that's won takes no more moves until it's started over.
 - Hints come from a solution that the page has verified. It looks for the one nearest to the player's layout. On a large board that search may give up, and the hints then lead to the nearest that it knows.
 - Hints stay on a game's score through Undo, Start over and a reload.
+- There's one fresh puzzle of each size at a time. **Deal another** asks before it gives up one that has moves on it.
 - Boards, best scores and sightings are kept in the browser. Undo's history isn't. Two tabs on the same puzzle play one game: each follows the other's moves and hints, and can't undo past them.
 - A save names its puzzle only by its stop or its seed, so what those deal must never change.
 
 ## What's proved
 
-These claims are in site/src/rules and site/src/progress.stet. They hold for every board, on calls that return. None of them covers the page's handlers in play.stet, or what's drawn.
+These claims are in site/src/rules, progress.stet and app.stet. They hold for every board, on calls that return. Only the last covers the page's handlers, and none covers what's drawn.
 
 - A seam makes a creature exactly when a head meets a body there, and it's made of those two halves. Every inner seam is counted once, and both of its tiles agree on what it makes.
 - A game is won exactly when each of the 36 kinds of creature is on as many seams as the census wants. That's also exactly when every line of the census is met and there are no strays.
@@ -39,6 +40,7 @@ These claims are in site/src/rules and site/src/progress.stet. They hold for eve
 - From any layout, following the hints wins in at most two moves a tile.
 - A save records the layout and moves that it's given. It records the hints too, and never lowers the count of a game that's under way. A board that's taken up again has the layout and moves that were recorded. A save leaves every other board alone, except that a fresh puzzle replaces the last of its size.
 - A best score comes only from a win at that stop, has that game's moves and hints, and never gets worse. The field guide gains just the creatures of a board that's won, and loses none.
+- The page deals a new fresh puzzle only after it has found no unfinished one of that size with moves on it, or the player has agreed to a question.
 
 ## What's checked as it runs
 

@@ -67,6 +67,7 @@ view Page() {
       some(:help) => <Help on.close={@panel = none}/>
       none => {}
     }
+    <dialog.ConfirmDialog/>
     if play.is_won { <Celebration can_begin={@panel is none}/> }
   </div>
 }

@@ -1,6 +1,7 @@
 // The game that's on the table, and what the player can do to it.
 import storage
 import extra/undo { History }
+import widgets/dialog
 import ./choices { Choice, Strength }
 import ./progress { Progress }
 import ./rules/animals { Creature }
@@ -68,13 +69,31 @@ fn lay_out(chosen: Choice, first: Game, hints: Size) {
   clear_marks()
 }
 
-pub fn deal_fresh(strength: Strength) { open(:fresh(strength, u32(Random.below(1_000_000_000)))) }
+fn deal_fresh(strength: Strength) { open(:fresh(strength, u32(Random.below(1_000_000_000)))) }
+
+// Undo can't bring the old puzzle back, so this asks first.
+pub action deal_another(strength: Strength) {
+  skip if running
+
+  if @progress.has_work_on(strength) {
+    is_sure = await dialog.confirm(
+      "Give up this puzzle?",
+      detail: "You won't be able to come back to it.",
+      accept: "Give it up",
+      decline: "Keep playing",
+      is_destructive: true,
+    )
+    if not is_sure { return }
+  }
+
+  deal_fresh(strength)
+}
 
 // After the last stop, and after any fresh puzzle, comes a fresh one.
 pub fn go_on() {
   match @choice {
     :stop(level) => if level.next() is some(next) { open(:stop(next)) } else { open_fresh(:sneeze) }
-    :fresh(strength, _) => deal_fresh(strength)
+    :fresh(strength, _) => open_fresh(strength)
   }
 }
 

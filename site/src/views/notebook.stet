@@ -17,7 +17,7 @@ pub view Notebook() {
           <h2>{strength.title}</h2>
           <p class="story">
             "Somebody has been at the pepper again. "
-            <button class="plain text-link" on.click={play.deal_fresh(strength)}>
+            <button class="plain text-link" on.click={play.deal_another(strength)}>
               "Deal another"
             </button>
           </p>
