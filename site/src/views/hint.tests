@@ -76,3 +76,10 @@ test "one hint pays for both the swap and the turn that see its tile into place"
   tab.click("Hint")
   expect saved_progress(tab).bookmarks.map(mark => (mark.moves, mark.hints)) == [(2, 2)]
 }
+
+test "an Undo or a Redo with nothing to take back leaves the hint showing" with test_tabs {
+  tab = open_tab("/")
+  tab.click("Hint")
+  tab.press(each("ctrl+z", "ctrl+shift+z"))
+  expect tab.texts(css(".advice")) == ["Turn the tile at row 1, column 2 three times."]
+}

@@ -18,6 +18,15 @@ test "each puzzle is taken up where it was left, without the last one's Undo or 
   expect tile_label(tab, 1).contains("top fish head")
 }
 
+test "choosing the puzzle that's on the table keeps its Undo, which can take back Start over" {
+  tab = open_tab("/")
+  tab.press_in(spot(1), "r")
+  tab.click("Start over")
+  choose(tab, "The Garden Gate")
+  tab.press("ctrl+z")
+  expect tile_label(tab, 1).contains("top fish head")
+}
+
 test "a fresh puzzle is kept while the player visits a stop" {
   tab = open_tab("/")
   choose(tab, "A Hurricane")
