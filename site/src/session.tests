@@ -19,6 +19,7 @@ type Step =
   | start_over
   | reload
   | change_stop
+  | choose_again
 
 type Steps = List<Step> where it.size <= 16
 
@@ -155,6 +156,19 @@ fn take_step(tab: BrowserTab, edit model: Model, step: Step) {
       choose(tab, model.level.title)
       if model.is_won() { model.begin_again() } else { model.forget_history() }
     }
+    :choose_again => {
+      choose(tab, model.level.title)
+      if model.is_won() { model.begin_again() }
+    }
+  }
+}
+
+// A hint stays on the board through any step that leaves the game as it was, short of leaving it.
+fn take_checked_step(tab: BrowserTab, edit model: Model, step: Step) {
+  (before, was_hinted) = (copy model, tab.is_visible("Do it"))
+  take_step(tab, edit model, step)
+  if was_hinted and model == before and step is not :reload | :change_stop {
+    expect tab.is_visible("Do it")
   }
 }
 
@@ -188,7 +202,7 @@ fn play_session(steps: [Step]) {
   var models = [gate, Model.new(:lane, tab)], current = 1
   for step in steps {
     if step == :change_stop { current = 1 - current }
-    take_step(tab, edit models[current], step)
+    take_checked_step(tab, edit models[current], step)
     compare(tab, models[current])
   }
 
@@ -207,7 +221,7 @@ test "they agree through a session that takes every kind of step with a hint on 
   play_session([
     :turn(0), :help, :swap(0, 2), :undo, :undo, :redo, :start_over, :undo, :change_stop, :help,
     :help, :undo, :reload, :start_over, :turn_back(1), :change_stop, :help, :reload, :turn(1),
-    :undo, :turn(2), :redo, :change_stop, :turn(1), :turn(1),
+    :undo, :turn(2), :help, :redo, :choose_again, :change_stop, :turn(1), :turn(1),
   ])
 }
 
@@ -230,7 +244,11 @@ fn play_shared_session(steps: [(Bool, Step)]) {
   var models = tabs.map(tab => Model.new(:lane, tab))
   for (is_second, step) in steps {
     at = if is_second { 1 } else { 0 }
-    take_step(tabs[at], edit models[at], step)
+    take_checked_step(
+      tabs[at],
+      edit models[at],
+      if step == :change_stop { :choose_again } else { step },
+    )
     models[1 - at].hear_of(copy models[at])
     for index, tab in tabs { compare(tab, models[index]) }
   }
