@@ -40,6 +40,7 @@ pub live hint: Move? = if @hinted_spot is some(spot) { @game.hint_for(spot) } el
 
 // Takes a puzzle up where it was left, or from the start if it was won.
 pub fn open(chosen: Choice) {
+  if chosen == @choice and not @is_won { return save() }
   if @progress.bookmark(chosen) is some(mark) and not mark.is_won {
     lay_out(chosen, mark.game() else Game(chosen.puzzle()), mark.hints)
   } else {
@@ -127,14 +128,14 @@ pub fn make(move: Move) {
 }
 
 pub fn undo() {
+  if @is_won or not @history.undo(edit @game) { return }
   clear_marks()
-  if @can_undo { @history.undo(edit @game) }
   save()
 }
 
 pub fn redo() {
+  if @is_won or not @history.redo(edit @game) { return }
   clear_marks()
-  if not @is_won { @history.redo(edit @game) }
   save()
 }
 
