@@ -1,5 +1,5 @@
 import test_tabs { css, open_tab }
-import /site/src/player { is_at_start, is_swapped, open_at, spot, tile_label }
+import /site/src/player { is_at_start, is_swapped, open_at, saved_progress, spot, tile_label }
 
 with test_tabs
 
@@ -52,4 +52,12 @@ test "the keys undo and redo" {
   expect is_at_start(tab)
   tab.press("ctrl+shift+z")
   expect tile_label(tab, 1).contains("top fish head")
+}
+
+test "holding H down takes one hint, and doesn't give the puzzle away" {
+  tab = open_at(:stop(:bakery))
+  tab.key_down("h")
+  for _ in 0..10 { tab.key_repeat("h") }
+  tab.key_up("h")
+  expect saved_progress(tab).bookmarks.map(mark => (mark.moves, mark.hints)) == [(0, 1)]
 }
