@@ -90,7 +90,7 @@ pub view Board() {
           tabindex={if face.tile == @current_tile { 0 } else { -1 }}
           on.focus={@current_tile = face.tile}
           on.keydown={
-            if @listener.press(event, keys.tile_keys) is some(key) {
+            if @listener.press(event, keys.tile_keys()) is some(key) {
               keys.press_on_tile(key, face.spot)
             }
           }

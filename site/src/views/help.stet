@@ -38,8 +38,8 @@ pub view Help(on.close) {
     </ul>
     <h3 class="eyebrow">"Keys"</h3>
     <div class="key-lists">
-      <shortcuts.Sheet commands={keys.tile_keys}/>
-      <shortcuts.Sheet commands={keys.game_keys}/>
+      <shortcuts.Sheet commands={keys.tile_keys()}/>
+      <shortcuts.Sheet commands={keys.game_keys()}/>
     </div>
   </Panel>
 }

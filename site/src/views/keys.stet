@@ -1,4 +1,4 @@
-// The keyboard. These lists feed both the handlers and the help. They are live values because the
+// The keyboard. These lists feed both the handlers and the help. They are functions because the
 // prover stops at a constant list of shortcuts when it checks a claim about the whole page.
 import widgets/shortcuts { Command }
 import /site/src/play
@@ -8,22 +8,26 @@ pub type TileKey = go(Side) | turn | turn_back | pick
 
 pub type GameKey = put_down | hint | undo | redo
 
-pub live tile_keys: List<Command<TileKey>> = [
-  Command { id: :go(:top), label: "Go up", keys: "up" },
-  Command { id: :go(:bottom), label: "Go down", keys: "down" },
-  Command { id: :go(:left), label: "Go left", keys: "left" },
-  Command { id: :go(:right), label: "Go right", keys: "right" },
-  Command { id: :turn, label: "Turn the tile", keys: "r" },
-  Command { id: :turn_back, label: "Turn it back", keys: "shift+r" },
-  Command { id: :pick, label: "Pick up, or swap", keys: "s" },
-]
+pub fn tile_keys() -> List<Command<TileKey>> {
+  [
+    Command { id: :go(:top), label: "Go up", keys: "up" },
+    Command { id: :go(:bottom), label: "Go down", keys: "down" },
+    Command { id: :go(:left), label: "Go left", keys: "left" },
+    Command { id: :go(:right), label: "Go right", keys: "right" },
+    Command { id: :turn, label: "Turn the tile", keys: "r" },
+    Command { id: :turn_back, label: "Turn it back", keys: "shift+r" },
+    Command { id: :pick, label: "Pick up, or swap", keys: "s" },
+  ]
+}
 
-pub live game_keys: List<Command<GameKey>> = [
-  Command { id: :put_down, label: "Put it down", keys: "escape" },
-  Command { id: :hint, label: "Hint, or do it", keys: "h" },
-  Command { id: :undo, label: "Undo", keys: "mod+z" },
-  Command { id: :redo, label: "Redo", keys: "mod+shift+z" },
-]
+pub fn game_keys() -> List<Command<GameKey>> {
+  [
+    Command { id: :put_down, label: "Put it down", keys: "escape" },
+    Command { id: :hint, label: "Hint, or do it", keys: "h" },
+    Command { id: :undo, label: "Undo", keys: "mod+z" },
+    Command { id: :redo, label: "Redo", keys: "mod+shift+z" },
+  ]
+}
 
 pub fn press_on_tile(key: TileKey, spot: Int) {
   match key {

@@ -1,5 +1,8 @@
 import test_tabs { css, open_tab }
-import /site/src/player { is_at_start, is_swapped, open_at, saved_progress, spot, tile_label }
+import /site/src/player {
+  choose, is_at_start, is_swapped, open_at, saved_progress, spot, tile_label,
+}
+import /site/src/progress { Progress }
 
 with test_tabs
 
@@ -60,4 +63,37 @@ test "holding H down takes one hint, and doesn't give the puzzle away" {
   for _ in 0..10 { tab.key_repeat("h") }
   tab.key_up("h")
   expect saved_progress(tab).bookmarks.map(mark => (mark.moves, mark.hints)) == [(0, 1)]
+}
+
+// The board, the advice, the focus and the score, after these keys have been held in mid-game.
+fn after_holding(chord: Str, repeats: Int) -> (Text, Text?, Progress) {
+  tab = open_tab("/", browser: "{chord} {repeats}")
+  tab.click("Sound")
+  choose(tab, "The Schoolhouse")
+  for _ in 0..2 { tab.press_in(spot(4), "r") }
+  held = chord.split('+').list()
+  for key in held { tab.key_down(key) }
+  for _ in 0..repeats { tab.key_repeat(held[held.size - 1]) }
+  for key in held { tab.key_up(key) }
+  (tab.screen(), tab.attribute(css(".tile[tabindex='0']"), "id"), saved_progress(tab))
+}
+
+// Keys that are added later are tried too. From the middle tile, an arrow has only one way to go.
+test "a key that's held acts once, unless it's Undo or Redo" {
+  others = game_keys().filter(command => command.id is not :undo | :redo)
+  chord = each(tile_keys().map(command => command.keys) + others.map(command => command.keys))
+  expect after_holding(chord, 1) == after_holding(chord, 0)
+}
+
+test "an arrow or Undo goes on for as long as it's held" {
+  tab = open_at(:stop(:green))
+  for _ in 0..3 { tab.press_in(spot(0), "r") }
+  for key in ["right", "z"] {
+    if key == "z" { tab.key_down("ctrl") }
+    tab.key_down(key)
+    for _ in 0..2 { tab.key_repeat(key) }
+    tab.key_up(key)
+  }
+
+  expect tab.is_focused(spot(3)) and tab.is_disabled("Undo")
 }
