@@ -15,7 +15,7 @@ It's written in Stet, whose pages are experimental, and has been tried only in C
 - Tap a tile to turn it, or right-click to turn it back. Drag it onto another to swap them, or choose **Swap** and tap the two.
 - Tap a line of the census to pick out its heads and bodies.
 - **Hint** marks a move, and **Do it** makes it. One hint sees one tile into place. A win with no hints earns a star.
-- By keyboard, the arrows go from tile to tile, R turns, S picks up and swaps, and H hints. **How to play** lists the rest.
+- By keyboard, the arrows go from tile to tile, R turns, S picks up and swaps, and H hints. Only the arrows, Undo and Redo repeat when held. **How to play** lists the rest.
 
 ## The rules
 

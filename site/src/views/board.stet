@@ -91,7 +91,7 @@ pub view Board() {
           on.focus={@current_tile = face.tile}
           on.keydown={
             if @listener.press(event, keys.tile_keys()) is some(key) {
-              keys.press_on_tile(key, face.spot)
+              keys.press_on_tile(key, face.spot, event.repeat)
             }
           }
           on.pointerdown={press(face.tile, event)}

@@ -29,7 +29,8 @@ pub fn game_keys() -> List<Command<GameKey>> {
   ]
 }
 
-pub fn press_on_tile(key: TileKey, spot: Int) {
+pub fn press_on_tile(key: TileKey, spot: Int, is_repeat: Bool) {
+  if is_repeat and key is not :go(_) { return }
   match key {
     :go(side) => if play.shape.facing(Edge { spot, side }) is some(next) { focus_spot(next.spot) }
     :turn => play.make(:turn(spot, 1))
@@ -41,7 +42,9 @@ pub fn press_on_tile(key: TileKey, spot: Int) {
   }
 }
 
-pub fn press_anywhere(key: GameKey) {
+// A key that's held mustn't run through the hints, which would give the puzzle away.
+pub fn press_anywhere(key: GameKey, is_repeat: Bool) {
+  if is_repeat and key is not :undo | :redo { return }
   match key {
     :put_down => play.put_down()
     :hint => play.help()
