@@ -39,3 +39,14 @@ test "on the largest board, a solution that's one swap away is found" {
   found = nearer_solution(puzzle, layout, 99) else panic("nothing was found")
   expect puzzle.is_solved_by(found) and distance(layout, found) <= 4
 }
+
+test "at the Town Hall, a solution that's two swaps away is found" {
+  pieces = [(6, 1), (8, 0), (5, 0), (0, 2), (4, 0), (3, 2), (2, 1), (7, 3), (1, 2)]
+  layout = Layout.of(pieces.map(((tile, turns)) => Piece { tile, turns: Turns(turns) }))
+    else panic("no layout")
+  puzzle = Level.hall.puzzle()
+  expect puzzle.is_solved_by(layout.after(:swap(6, 2)).after(:swap(0, 7)))
+
+  found = nearer_solution(puzzle, layout, 99) else panic("nothing was found")
+  expect puzzle.is_solved_by(found) and distance(layout, found) <= 8
+}
