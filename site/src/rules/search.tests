@@ -1,3 +1,4 @@
+import /site/src/choices { Choice }
 import /site/src/levels { Level }
 import ./hints { distance }
 import ./layout { Move }
@@ -49,4 +50,37 @@ test "at the Town Hall, a solution that's two swaps away is found" {
 
   found = nearer_solution(puzzle, layout, 99) else panic("nothing was found")
   expect puzzle.is_solved_by(found) and distance(layout, found) <= 8
+}
+
+// Turning the whole board half round keeps every seam, so it makes another solution.
+fn upside_down(layout: Layout) -> Layout {
+  Layout.of(layout.pieces.reversed().map(piece => piece.turned(2))) else panic("a tile was lost")
+}
+
+type Slip = swap(u8, u8) | turn(u8, Turns)
+
+test "on any large board, two moves from a solution, one as near is found" (
+  seed: u32,
+  slips: [Slip; 2],
+) {
+  large = Level.all.filter(level => level.rows == 3).map(level => Choice.stop(level))
+  for choice in large + [Choice.fresh(:hurricane, seed)] {
+    puzzle = choice.puzzle()
+    solution = upside_down(puzzle.solution)
+    expect puzzle.is_solved_by(solution)
+
+    var layout = solution
+    size = layout.size()
+    for slip in slips {
+      move: Move = match slip {
+        :swap(one, other) => :swap(Int(one) % size, Int(other) % size)
+        :turn(spot, turns) => :turn(Int(spot) % size, turns)
+      }
+
+      if layout.allows(move) { layout = layout.after(move) }
+    }
+
+    found = nearer_solution(puzzle, layout, 99) else panic("nothing was found")
+    expect puzzle.is_solved_by(found) and distance(layout, found) <= distance(layout, solution)
+  }
 }
