@@ -22,7 +22,7 @@ It's written in Stet, whose pages are experimental, and has been tried only in C
 - Each inner seam makes at most one creature, from a head and a body. Two heads, two bodies and the outer rim make nothing.
 - The counts must match exactly. The brief doesn't say whether a creature that isn't listed is allowed. Here it isn't, so every census ends with "Nobody else". A line such as "No fish-headed cats" warns of one stray whose halves are on the tiles.
 - Any layout with the right census wins. A board that's won takes no more moves until it's started over.
-- Hints come from a solution that the page has verified. It looks for the one nearest to the player's layout. On a large board that search may give up, and the hints then lead to the nearest that it knows.
+- Hints come from a solution that the page has verified. It looks for the one nearest to the player's layout. On a large board that's more than two moves from a win, that search may give up, and the hints then lead to the nearest that it knows.
 - Hints stay on a game's score through Undo, Start over and a reload.
 - There's one fresh puzzle of each size at a time. **Deal another** asks before it gives up one that has moves on it.
 - Boards, best scores and sightings are kept in the browser. Undo's history isn't. Two tabs on the same puzzle play one game: each follows the other's moves and hints, and can't undo past them.
@@ -53,7 +53,7 @@ The dealer and the search aren't proved. It's proved that nothing of theirs is u
 
 - That the dealer succeeds, for the twelve stops and for generated seeds.
 - That each stop and seed still deals what it always has. The twelve stops are written out, 1,500 seeds are covered by checksums, and a real save is opened in the page.
-- That the search finds the nearest solution. On boards of up to four tiles, it's compared with trying every layout.
+- That the search finds the nearest solution. On boards of up to four tiles, it's compared with trying every layout. On larger ones, it's tested on generated boards that are two moves from a win.
 - Counting hints, Undo, Redo, Start over, and that the page saves the game in hand after each step. Generated sessions on the first two stops, in one tab and in two, are compared with a plain model of the rules above.
 - Everything on the screen, including the stars and the figures beside the census. One test works those figures out again from where the heads and bodies are drawn, and another reads each hint back from its marks. Others cover the mouse, touch, keys, interrupted drags, damaged saves, two tabs and small windows.
 - That creatures open their eyes, blink, stretch and march off, and keep still for someone who asks for less motion. Page tests hold animations still, so test/motion.py measures them on the built site.

@@ -13,13 +13,11 @@ const max_tries = 400_000
 pub fn nearer_solution(puzzle: Puzzle, layout: Layout, limit: Int) -> Layout? {
   var search = Search.new(puzzle, layout)
 
-  // A short reach is quick to search, so a player who's nearly there is never let down by the
-  // limit.
-  var reach = 0
-  while reach < limit and search.best is none {
-    reach = min(reach + 5, limit)
-    search.bound = reach
+  // A short reach is quick to search, so those come first. Each allows one more swap, which is 4.
+  for reach in 1..limit + 4 by 4 {
+    search.bound = min(reach, limit)
     search.fill_next_spot(0)
+    if search.best is not none { break }
   }
 
   Layout.of(try search.best)
@@ -55,9 +53,14 @@ fn Search.fill_next_spot(edit self, distance: Int) {
 
   current = @from.pieces[spot]
   neighbors = @halves_touching(spot)
+
+  // A later spot whose tile has been taken is sure to add 2 to the distance.
+  later = @from.pieces[spot + 1..].map(piece => piece.tile)
+  emptied = later.count(tile => @is_used[tile])
   for piece in @free_pieces(current) {
     further = distance + gap(current, piece)
-    if further >= @bound or @tries >= max_tries { continue }
+    to_come = 2 * (emptied + if later.has(piece.tile) { 1 } else { 0 })
+    if further + to_come >= @bound or @tries >= max_tries { continue }
     @tries += 1
     @try_piece(piece, neighbors, further)
   }
