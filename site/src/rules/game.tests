@@ -1,6 +1,6 @@
 import /site/src/choices { Choice }
 import /site/src/levels { Level }
-import ./layout { in_order }
+import ./layout { Piece, Turns, in_order }
 import ./puzzle { square_puzzle }
 
 test "a game is won by its last move, and takes no more" {
@@ -48,6 +48,19 @@ test "a hint finishes the player's own solution, and not the one that was dealt"
   var game = Game.resume(square_puzzle(), layout, 0) else panic("it fits")
   expect game.choose_hint() == 0 and game.hint_for(0) == :turn(0, 3)
   expect game.hint_for(3) is none
+}
+
+test "a later hint doesn't move a tile that an earlier one put in place" {
+  pieces = [(4, 3), (3, 0), (8, 0), (7, 2), (5, 0), (1, 2), (0, 3), (6, 0), (2, 2)]
+  layout = Layout.of(pieces.map(((tile, turns)) => Piece { tile, turns: Turns(turns) }))
+    else panic("no layout")
+  var game = Game.resume(Level.hall.puzzle(), layout, 0) else panic("it fits")
+  var placed = Map<Int, Piece>()
+  while game.choose_hint() is some(spot) {
+    while game.hint_for(spot) is some(move) and game.play(move) {}
+    for earlier, piece in placed { expect game.layout.pieces[earlier] == piece }
+    placed[spot] = game.layout.pieces[spot]
+  }
 }
 
 test "only a creature that's new and wanted is a newcomer" {
