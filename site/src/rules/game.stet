@@ -6,12 +6,13 @@ import ./layout { Layout, Move }
 import ./puzzle { Puzzle }
 import ./search
 
-// `guide` is the solution that hints lead to.
+// `guide` is the solution that hints lead to, and `hinted` has the spots that they've been about.
 pub type Game {
   pub readonly puzzle: Puzzle,
   pub readonly layout: Layout,
   pub readonly moves: Int,
   guide: Layout,
+  hinted: List<Int> = [],
 }
   claim @puzzle.set.fits(@layout)
   claim @puzzle.is_solved_by(@guide)
@@ -75,7 +76,7 @@ pub fn Game.play(edit self, move: Move) -> Bool {
     })
 
   claim if not result { identical(self, old self) }
-  claim @puzzle == old @puzzle and @guide == old @guide
+  claim @puzzle == old @puzzle and @guide == old @guide and @hinted == old @hinted
 
   if not @layout.allows(move) or @is_won() { return false }
   @layout = @layout.after(move)
@@ -86,10 +87,18 @@ pub fn Game.play(edit self, move: Move) -> Bool {
 // Chooses a spot to give a hint about. It first looks for a solution that's nearer than the guide,
 // and never takes one that's further, so hints can't go round in circles.
 pub fn Game.choose_hint(edit self) -> Int? {
-  claim identical(self, Game { ..old self, guide: @guide })
+  claim identical(self, Game { ..old self, guide: @guide, hinted: @hinted })
   claim distance(@layout, @guide) <= distance(@layout, old @guide)
   claim (result is none) == @is_won()
   claim if result is some(spot) { @puzzle.set.shape.has(spot) and @hint_for(spot) is not none }
+
+  // A tile that a hint has put in place stays in place, unless the player moves it.
+  claim if result is some(spot) { @hinted.has(spot) }
+  claim every spot in old @hinted {
+    if @layout.pieces.get(spot) == old @guide.pieces.get(spot) {
+      @hinted.has(spot) and @layout.pieces.get(spot) == @guide.pieces.get(spot)
+    }
+  }
 
   if @is_won() { return none }
   limit = distance(@layout, @guide)
@@ -97,7 +106,9 @@ pub fn Game.choose_hint(edit self) -> Int? {
     if @puzzle.is_solved_by(found) and distance(@layout, found) < limit { @guide = found }
   }
 
-  first_wrong_spot(@layout, @guide)
+  wrong = try first_wrong_spot(@layout, @guide)
+  @hinted.push(wrong)
+  wrong
 }
 
 // The next move for this spot, or none once it matches the guide.
