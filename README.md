@@ -22,7 +22,7 @@ It's written in Stet, whose pages are experimental, and has been tried only in C
 - Each inner seam makes at most one creature, from a head and a body. Two heads, two bodies and the outer rim make nothing.
 - The counts must match exactly. The brief doesn't say whether a creature that isn't listed is allowed. Here it isn't, so every census ends with "Nobody else". A line such as "No fish-headed cats" warns of one stray whose halves are on the tiles.
 - Any layout with the right census wins. A board that's won takes no more moves until it's started over.
-- Hints come from a solution that the page has verified. It looks for the one nearest to the player's layout. On a large board that's more than two moves from a win, that search may give up, and the hints then lead to the nearest that it knows.
+- Hints come from a solution that the page has verified. It looks for the one nearest to the player's layout, among those that leave earlier hints' tiles where they were put. On a large board that's more than two moves from a win, that search may give up, and the hints then lead to the nearest that it knows.
 - Hints stay on a game's score through Undo, Start over and a reload.
 - There's one fresh puzzle of each size at a time. **Deal another** asks before it gives up one that has moves on it.
 - Boards, best scores and sightings are kept in the browser. Undo's history isn't. Two tabs on the same puzzle play one game: each follows the other's moves and hints, and can't undo past them.
@@ -36,9 +36,9 @@ These claims are in site/src/rules, progress.stet and app.stet. They hold for ev
 - A game is won exactly when each of the 36 kinds of creature is on as many seams as the census wants. That's also exactly when every line of the census is met and there are no strays.
 - A move never loses or doubles a tile, and changes only the spots that it names. A quarter turn carries each half one side clockwise.
 - Until a game is won, any tile can be turned and any two can be swapped, and each such move changes the board. All other moves are refused, and change nothing.
-- A game that isn't won always has a hint. A hint's move is legal, brings the board strictly nearer to the solution that the hints lead to, and disturbs no tile that already matches it. It fetches the right tile to its spot, or turns it the right way round. Asking for a hint never changes to a solution that's further away.
+- A game that isn't won always has a hint. A hint's move is legal, brings the board strictly nearer to the solution that the hints lead to, and disturbs no tile that already matches it. It fetches the right tile to its spot, or turns it the right way round. Asking for a hint never changes to a solution that's further away, or to one that would move a tile which an earlier hint placed and the player has left there.
 - From any layout, following the hints wins in at most two moves a tile.
-- A save records the layout and moves that it's given. It records the hints too, and never lowers the count of a game that's under way. A board that's taken up again has the layout and moves that were recorded. A save leaves every other board alone, except that a fresh puzzle replaces the last of its size.
+- A save records the layout and moves that it's given, and where the hints were leading. It records their count too, and never lowers it for a game that's under way. A board that's taken up again has the layout and moves that were recorded, and its hints lead where they did. A save leaves every other board alone, except that a fresh puzzle replaces the last of its size.
 - A best score comes only from a win at that stop, has that game's moves and hints, and never gets worse. The field guide gains just the creatures of a board that's won, and loses none.
 - The page deals a new fresh puzzle only after it has found no unfinished one of that size with moves on it, or the player has agreed to a question.
 

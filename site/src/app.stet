@@ -29,7 +29,11 @@ view Page() {
 
   <div
     class="page light"
-    on.keydown={if @listener.press(event, keys.game_keys()) is some(key) { keys.press_anywhere(key, event.repeat) }}
+    on.keydown={
+      if @listener.press(event, keys.game_keys()) is some(key) {
+        keys.press_anywhere(key, event.repeat)
+      }
+    }
   >
     <Village/>
     <header class="masthead">

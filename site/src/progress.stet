@@ -7,7 +7,16 @@ import ./rules/game { Game }
 import ./rules/layout { Layout, Piece }
 
 // Where a puzzle was left. Its tiles aren't saved, since they can be dealt again.
-pub data Bookmark { choice: Choice, pieces: List<Piece>, moves: Size, hints: Size, is_won: Bool }
+pub data Bookmark {
+  choice: Choice,
+  pieces: List<Piece>,
+  moves: Size,
+  hints: Size,
+  is_won: Bool,
+  // Where its hints were leading, and the spots that they were about. Older saves have neither.
+  guide: List<Piece> = [],
+  hinted: List<Int> = [],
+}
 
 pub data Score { level: Level, moves: Size, hints: Size }
 
@@ -34,6 +43,8 @@ pub fn Progress.record(edit self, choice: Choice, game: Game, counted: Size) {
     and mark.moves == game.moves
     and mark.hints == hints
     and mark.is_won == game.is_won()
+    and mark.guide == game.guide.pieces
+    and mark.hinted == game.hinted
 
   // Whatever count it's given, a game that's under way loses no hint.
   claim if old @bookmark(choice) is some(was) and not was.is_won {
@@ -72,7 +83,16 @@ pub fn Progress.record(edit self, choice: Choice, game: Game, counted: Size) {
   taken = max(counted, @hints_so_far(choice))
   @current = choice
   @bookmarks.retain(bookmark => not share_a_place(bookmark.choice, choice))
-  @bookmarks.push(Bookmark { choice, pieces: game.layout.pieces, moves, hints: taken, is_won })
+  @bookmarks.push(Bookmark {
+    choice,
+    pieces: game.layout.pieces,
+    moves,
+    hints: taken,
+    is_won,
+    guide: game.guide.pieces,
+    hinted: game.hinted,
+  })
+
   if not is_won { return }
 
   if choice is :stop(level) { @keep_if_best(Score { level, moves, hints: taken }) }
@@ -165,6 +185,13 @@ spec fn Bookmark.is_fresh(self, strength: Strength) -> Bool {
 // Returns none if what was saved isn't a layout of this puzzle's tiles.
 pub fn Bookmark.game(self) -> Game? {
   claim if result is some(game) { game.layout.pieces == @pieces and game.moves == @moves }
+  claim if result is some(game)
+      and Layout.of(@guide) is some(guide)
+      and game.puzzle.is_solved_by(guide) {
+    game.guide == guide and game.hinted == @hinted
+  }
 
-  Game.resume(@choice.puzzle(), try Layout.of(@pieces), @moves)
+  var game = try Game.resume(@choice.puzzle(), try Layout.of(@pieces), @moves)
+  if Layout.of(@guide) is some(guide) { game.resume_hints(guide, @hinted) }
+  game
 }

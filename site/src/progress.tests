@@ -65,3 +65,20 @@ test "no hint moves a tile that an earlier one placed, even after a reload" (
     placed.retain((spot, piece) => game.layout.pieces[spot] == piece)
   }
 }
+
+test "hints don't lead to a saved layout that isn't a solution" {
+  puzzle = gate.puzzle()
+  guide: List<Piece> = each(puzzle.start.pieces, [Piece { tile: 0 }], [Piece { tile: 7 }])
+  pieces = puzzle.start.pieces
+  mark = Bookmark {
+    choice: gate,
+    pieces,
+    moves: 0,
+    hints: 1,
+    is_won: false,
+    guide,
+    hinted: [0, 99],
+  }
+
+  expect mark.game() == Game(puzzle)
+}

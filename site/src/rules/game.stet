@@ -11,8 +11,8 @@ pub type Game {
   pub readonly puzzle: Puzzle,
   pub readonly layout: Layout,
   pub readonly moves: Int,
-  guide: Layout,
-  hinted: List<Int> = [],
+  pub readonly guide: Layout,
+  pub readonly hinted: List<Int> = [],
 }
   claim @puzzle.set.fits(@layout)
   claim @puzzle.is_solved_by(@guide)
@@ -36,6 +36,16 @@ pub fn Game.resume(puzzle: Puzzle, layout: Layout, moves: Int) -> Game? {
   } else {
     none
   }
+}
+
+// Takes up a saved game's hints. They're ignored unless `guide` is a solution.
+pub fn Game.resume_hints(edit self, guide: Layout, hinted: [Int]) {
+  claim identical(self, Game { ..old self, guide: @guide, hinted: @hinted })
+  claim if @puzzle.is_solved_by(guide) { @guide == guide and @hinted == hinted }
+
+  if not @puzzle.is_solved_by(guide) { return }
+  @guide = guide
+  @hinted = hinted
 }
 
 pub fn Game.creatures(self) -> List<Creature> { @puzzle.set.creatures(@layout) }
@@ -101,9 +111,13 @@ pub fn Game.choose_hint(edit self) -> Int? {
   }
 
   if @is_won() { return none }
+  @hinted = @hinted.filter(spot => @layout.pieces.get(spot) == @guide.pieces.get(spot))
   limit = distance(@layout, @guide)
-  if search.nearer_solution(@puzzle, @layout, limit) is some(found) {
-    if @puzzle.is_solved_by(found) and distance(@layout, found) < limit { @guide = found }
+  if search.nearer_solution(@puzzle, @layout, limit, kept: @hinted) is some(found)
+      and @puzzle.is_solved_by(found)
+      and distance(@layout, found) < limit
+      and @hinted.all(spot => found.pieces.get(spot) == @layout.pieces.get(spot)) {
+    @guide = found
   }
 
   wrong = try first_wrong_spot(@layout, @guide)

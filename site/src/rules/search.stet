@@ -10,8 +10,9 @@ import ./shape { Edge, Side }
 const max_tries = 400_000
 
 // Returns a solution that's less than `limit` from `layout`, and the nearest unless it gave up.
-pub fn nearer_solution(puzzle: Puzzle, layout: Layout, limit: Int) -> Layout? {
-  var search = Search.new(puzzle, layout)
+// The pieces on the `kept` spots stay as they are.
+pub fn nearer_solution(puzzle: Puzzle, layout: Layout, limit: Int, kept: [Int] = []) -> Layout? {
+  var search = Search.new(puzzle, layout, kept)
 
   // A short reach is quick to search, so those come first. Each allows one more swap, which is 4.
   for reach in 1..limit + 4 by 4 {
@@ -28,7 +29,9 @@ type Search {
   puzzle: Puzzle,
   from: Layout,
   placed: List<Piece> = [],
+  // These two go by a tile's number.
   is_used: List<Bool>,
+  is_kept: List<Bool>,
   // How many more seams may make each creature, or may make nothing.
   allowance: Map<Creature?, Int>,
   bound: Int = 0,
@@ -36,11 +39,12 @@ type Search {
   tries: Int = 0,
 }
 
-fn Search.new(puzzle: Puzzle, from: Layout) -> Search {
+fn Search.new(puzzle: Puzzle, from: Layout, kept: [Int]) -> Search {
   var allowance = Map<Creature?, Int>()
   for line in puzzle.census.lines { allowance[line.creature] = line.wanted }
   allowance[none] = puzzle.set.shape.seams().size - puzzle.census.total()
-  Search { puzzle, from, is_used: List.filled(from.size(), false), allowance }
+  is_kept = List.filled_by(from.size(), tile => kept.has(from.spot_of(tile)))
+  Search { puzzle, from, is_used: List.filled(from.size(), false), is_kept, allowance }
 }
 
 fn Search.fill_next_spot(edit self, distance: Int) {
@@ -89,10 +93,12 @@ fn Search.halves_touching(self, spot: Int) -> List<(Side, Half)> {
 
 // Each unused tile in each of its turns, starting with the piece that the player has here.
 fn Search.free_pieces(self, current: Piece) -> List<Piece> {
+  if @is_kept[current.tile] { return [current] }
+
   var pieces = List<Piece>()
   for offset in 0..@is_used.size {
     tile = (current.tile + offset) % @is_used.size
-    if @is_used[tile] { continue }
+    if @is_used[tile] or @is_kept[tile] { continue }
     for turns in 0..4 {
       pieces.push(Piece { tile, turns: current.turns }.turned(turns))
     }

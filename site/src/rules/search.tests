@@ -31,6 +31,12 @@ test "on a small board, the search finds a solution as near as trying everything
     found = nearer_solution(puzzle, layout, 99) else panic("nothing was found")
     expect puzzle.is_solved_by(found) and distance(layout, found) == nearest
     expect nearer_solution(puzzle, layout, nearest) is none
+
+    spot = at % layout.size()
+    keeping = solutions.filter(solution => solution.pieces[spot] == layout.pieces[spot])
+    kept = nearer_solution(puzzle, layout, 99, kept: [spot])
+    expect kept.map(one => keeping.has(one)) != false
+    expect kept.map(one => distance(layout, one)) == keeping.map(one => distance(layout, one)).min()
   }
 }
 
