@@ -17,6 +17,13 @@ test "the census, the board and the buttons all fit the window" {
   }
 }
 
+test "on a narrow phone, the census's lines aren't printed over each other" {
+  tab = open_at(:stop(:green))
+  tab.resize(320, 568)
+  lines = tab.bounding_boxes(css(".entry .words"))
+  for at, line in lines { expect not lines[..at].any(other => other.overlaps(line)) }
+}
+
 test "the sound can be switched off in the middle of a game, and stays off" {
   tab = open_tab("/")
   tab.click(spot(1))
