@@ -1,4 +1,5 @@
 import test_tabs { css, open_tab, wait }
+import ./choices { Choice }
 import ./levels { Level }
 import ./player { open_at, spot }
 
@@ -22,6 +23,29 @@ test "on a narrow phone, the census's lines aren't printed over each other" {
   tab.resize(320, 568)
   lines = tab.bounding_boxes(css(".entry .words"))
   for at, line in lines { expect not lines[..at].any(other => other.overlaps(line)) }
+}
+
+test "in any window, each line's words fit its row, and a move doesn't change the census's height" {
+  set_time_limit(120s)
+  tab = open_at(
+    each(Choice.stop(:gate), Choice.stop(:mill), Choice.stop(:green), Choice.fresh(:hurricane, 0))
+  )
+  tab.set_reduced_motion(true)
+  for width in [320, 344, 360, 375, 412, 568, 820] {
+    tab.resize(width, 640)
+    height = tab.bounding_box(css(".census")).height
+    for _ in 0..2 {
+      rows = tab.bounding_boxes(css(".census li"))
+      for at, words in tab.bounding_boxes(css(".entry .words")) {
+        expect words.y >= rows[at].y - 0.5
+          and words.y + words.height <= rows[at].y + rows[at].height + 0.5
+      }
+
+      expect not tab.overflows_horizontally(css(".entry .words"))
+      expect tab.bounding_box(css(".census")).height == height
+      tab.press_in(spot(0), "r")
+    }
+  }
 }
 
 test "the sound can be switched off in the middle of a game, and stays off" {
