@@ -14,7 +14,7 @@
   .table:has(#spot-8) .story:not(:has(button)) { display: none }
 
   .census ul { grid-template-columns: 1fr 1fr; column-gap: 0.6rem }
-  .entry { gap: 0.3rem; height: 3.2rem; padding: 0 }
+  .entry { gap: 0.3rem; min-height: 3.2rem; padding: 0 }
   .census li { border: none }
   .census .tip { display: none }
   .entry .words { line-height: 1.1 }
@@ -24,6 +24,11 @@
   .mark { width: 1.7rem; height: 1.7rem; font-size: 0.68rem }
   .advice { font-size: 0.85rem }
   .street { --slots: max(var(--marchers), 4) }
+}
+
+/* The words say all that the marks do, and on the narrowest phones they need the room. */
+@media (max-width: 23rem) {
+  .mark { display: none }
 }
 
 /* A phone on its side keeps the two columns, and makes both smaller. */
