@@ -38,8 +38,8 @@ These claims are in site/src/rules, progress.stet and app.stet. They hold for ev
 - Until a game is won, any tile can be turned and any two can be swapped, and each such move changes the board. All other moves are refused, and change nothing.
 - A game that isn't won always has a hint. A hint's move is legal, brings the board strictly nearer to the solution that the hints lead to, and disturbs no tile that already matches it. It fetches the right tile to its spot, or turns it the right way round. Asking for a hint never changes to a solution that's further away, or to one that would move a tile which an earlier hint placed and the player has left there.
 - From any layout, following the hints wins in at most two moves a tile.
-- A save records the layout and moves that it's given, and where the hints were leading. It records their count too, and never lowers it for a game that's under way. A board that's taken up again has the layout and moves that were recorded, and its hints lead where they did. A save leaves every other board alone, except that a fresh puzzle replaces the last of its size.
-- A best score comes only from a win at that stop, has that game's moves and hints, and never gets worse. The field guide gains just the creatures of a board that's won, and loses none.
+- A save records the layout and moves that it's given, and where the hints were leading. It records their count too, and never lowers it for a game that's under way. Any saved layout of a puzzle's tiles can be taken up again, on that puzzle. It has the layout and moves that were recorded, and its hints lead where they did. A save leaves every other board alone, except that a fresh puzzle replaces the last of its size.
+- A best score comes only from a won game that's saved under that stop, has that game's moves and hints, and never gets worse. The field guide gains just the creatures of a board that's won, and loses none.
 - The page deals a new fresh puzzle only after it has found no unfinished one of that size with moves on it, or the player has agreed to a question.
 
 ## What's checked as it runs
@@ -54,7 +54,7 @@ The dealer and the search aren't proved. It's proved that nothing of theirs is u
 - That the dealer succeeds, for the twelve stops and for generated seeds.
 - That each stop and seed still deals what it always has. The twelve stops are written out, 1,500 seeds are covered by checksums, and a real save is opened in the page.
 - That the search finds the nearest solution. On boards of up to four tiles, it's compared with trying every layout. On larger ones, it's tested on generated boards that are two moves from a win.
-- Counting hints, Undo, Redo, Start over, and that the page saves the game in hand after each step. Generated sessions on the first two stops, in one tab and in two, are compared with a plain model of the rules above.
+- Counting hints, Undo, Redo, Start over, and that the page saves the game in hand after each step, under the right puzzle. Generated sessions on the first two stops, in one tab and in two, are compared with a plain model of the rules above.
 - Everything on the screen, including the stars and the figures beside the census. One test works those figures out again from where the heads and bodies are drawn, and another reads each hint back from its marks. Others cover the mouse, touch, keys, interrupted drags, damaged saves, two tabs and small windows.
 - That creatures open their eyes, blink, stretch and march off, and keep still for someone who asks for less motion. Page tests hold animations still, so test/motion.py measures them on the built site.
 

@@ -150,6 +150,9 @@ pub fn Progress.hints_so_far(self, choice: Choice) -> Size {
 
 // The board that saving this puzzle would replace.
 pub fn Progress.in_place_of(self, choice: Choice) -> Bookmark? {
+  claim (result is none) == every mark in @bookmarks { not share_a_place(mark.choice, choice) }
+  claim if result is some(mark) { @bookmarks.has(mark) and share_a_place(mark.choice, choice) }
+
   @bookmarks.first_where(mark => share_a_place(mark.choice, choice))
 }
 
@@ -184,7 +187,13 @@ spec fn Bookmark.is_fresh(self, strength: Strength) -> Bool {
 
 // Returns none if what was saved isn't a layout of this puzzle's tiles.
 pub fn Bookmark.game(self) -> Game? {
-  claim if result is some(game) { game.layout.pieces == @pieces and game.moves == @moves }
+  spec puzzle = @choice.puzzle()
+  claim (result is not none)
+    == (Layout.of(@pieces) is not none and @pieces.size == puzzle.set.shape.size())
+  claim if result is some(game) {
+    game.puzzle == puzzle and game.layout.pieces == @pieces and game.moves == @moves
+  }
+
   claim if result is some(game)
       and Layout.of(@guide) is some(guide)
       and game.puzzle.is_solved_by(guide) {
