@@ -1,5 +1,5 @@
 // These work the census and the hints out again from nothing but where things are on the screen.
-import test_tabs { BoundingBox, BrowserTab, css }
+import test_tabs { BoundingBox, BrowserTab, css, open_tab }
 import ./levels { Level }
 import ./player { census_lines, follow_hints, open_at, spot, tile_label }
 import ./rules/animals { Animal }
@@ -134,5 +134,27 @@ test "every hint is drawn on the tiles that its words name" {
   // The hints have to have gone beyond the first row and column for this to have shown anything.
   for words in ["Swap row {level.rows}", "at row {level.rows}", "column {level.columns}"] {
     expect said.contains(words)
+  }
+}
+
+// A detail of the drawing that tells each animal from the others.
+table likeness(animal: Animal) -> (Str, Str) {
+  :owl  => (".gold", ".leg .gold")
+  :pig  => ("ellipse.trim", ".curl")
+  :goat => (".horn", ".line")
+  :fish => ("ellipse.lips", ".scales")
+  :cat  => (".inner-ear", "circle.pale")
+  :frog => ("circle.pale ~ circle.ink:not(.eye-open *)", ".warts")
+}
+
+test "each animal is drawn with its own head and its own body" {
+  tab = open_tab("/")
+  tab.click("Field guide")
+  for animal in Animal.all {
+    (on_head, on_body) = likeness(animal)
+    for (part, detail) in [("head", on_head), ("body", on_body)] {
+      expect tab.count(css(".guide .{part}:has({detail})")) == 6
+      expect tab.count(css(".guide .{part}.{animal.name}:has({detail})")) == 6
+    }
   }
 }
