@@ -21,6 +21,9 @@ claim before play.deal_fresh(strength) {
     or dialog.confirm returned true
 }
 
+// So that nothing else can make up a seed, and deal without that.
+claim never uses Random.below except [play.deal_fresh]
+
 type Panel = puzzles | guide | help
 
 view Page() {

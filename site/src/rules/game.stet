@@ -111,6 +111,8 @@ pub fn Game.choose_hint(edit self) -> Int? {
   }
 
   if @is_won() { return none }
+
+  // A hinted tile that the player has moved is free to go anywhere again.
   @hinted = @hinted.filter(spot => @layout.pieces.get(spot) == @guide.pieces.get(spot))
   limit = distance(@layout, @guide)
   if search.nearer_solution(@puzzle, @layout, limit, kept: @hinted) is some(found)
