@@ -6,9 +6,17 @@ It's written in Stet, whose pages are experimental, and has been tried only in C
 
     stet run --watch       # serves it at http://127.0.0.1:8080
     stet test              # runs the tests, some of which need Chromium
-    stet test --scripts    # also checks the animations, which needs Python 3.10
+    stet test --scripts    # also checks the animations, rings and sound, which needs Python 3.10
     stet prove             # proves the claims
     stet release           # writes the site to site/dist
+
+## Questions for the owner
+
+- Should a creature that the census doesn't list be allowed? The brief doesn't say. Here it stops a win. Allowing it would make every puzzle easier.
+- Should a stop that was won with hints be able to earn a star later? Here it can, on the same tiles, and Undo and Start over take moves off the score. The other way is to count all that was ever spent on it.
+- Should a hint that's showing outlast an Undo, a reload or a visit to another puzzle? Here it goes, and asking again counts as another.
+- Is a better search worth a longer wait? Three swaps from winning their own way, a player is hinted towards a further solution on under a tenth of the 3 × 3 boards tried, and about half of the 4 × 3 ones. Later hints then keep the tile that was placed.
+- Should saves be sturdier? A browser that's killed can lose a minute of play, and one of two tabs can lose a step if both save in the same instant. A save with one unreadable value starts the player afresh, though its text is kept under "progress.unread". Mending these means moving everyone's saves to another kind of storage.
 
 ## Playing
 
@@ -20,10 +28,10 @@ It's written in Stet, whose pages are experimental, and has been tried only in C
 ## The rules
 
 - Each inner seam makes at most one creature, from a head and a body. Two heads, two bodies and the outer rim make nothing.
-- The counts must match exactly. The brief doesn't say whether a creature that isn't listed is allowed. Here it isn't, so every census ends with "Nobody else". A line such as "No fish-headed cats" warns of one stray whose halves are on the tiles.
+- The counts must match exactly. A creature that isn't listed isn't allowed, so every census ends with "Nobody else". A line such as "No fish-headed cats" warns of one stray whose halves are on the tiles.
 - Any layout with the right census wins. A board that's won takes no more moves until it's started over.
 - Hints come from a solution that the page has verified. It looks for the one nearest to the player's layout, among those that leave earlier hints' tiles where they were put. On a large board that's more than two moves from a win, that search may give up, and the hints then lead to the nearest that it knows.
-- Hints stay on a game's score through Undo, Start over and a reload.
+- Hints stay on a game's score through Undo, Start over and a reload. After a win, the next game begins with none.
 - There's one fresh puzzle of each size at a time. **Deal another** asks before it gives up one that has moves on it.
 - Boards, best scores and sightings are kept in the browser. Undo's history isn't. Two tabs on the same puzzle play one game: each follows the other's moves and hints, and can't undo past them.
 - A save names its puzzle only by its stop or its seed, so what those deal must never change.
@@ -40,7 +48,7 @@ These claims are in site/src/rules, progress.stet and app.stet. They hold for ev
 - From any layout, following the hints wins in at most two moves a tile.
 - A save records the layout and moves that it's given, and where the hints were leading. It records their count too, and never lowers it for a game that's under way. Any saved layout of a puzzle's tiles can be taken up again, on that puzzle. It has the layout and moves that were recorded, and its hints lead where they did. A save leaves every other board alone, except that a fresh puzzle replaces the last of its size.
 - A best score comes only from a won game that's saved under that stop, has that game's moves and hints, and never gets worse. The field guide gains just the creatures of a board that's won, and loses none.
-- The page deals a new fresh puzzle only after it has found no unfinished one of that size with moves on it, or the player has agreed to a question.
+- The page deals a new fresh puzzle only after it has found no unfinished one of that size with moves on it, or the player has said yes to a question. The question's words are only tested. This claim rests on Stet's experimental model of a page.
 
 ## What's checked as it runs
 
@@ -55,10 +63,11 @@ The dealer and the search aren't proved. It's proved that nothing of theirs is u
 - That each stop and seed still deals what it always has. The twelve stops are written out, 1,500 seeds are covered by checksums, and a real save is opened in the page.
 - That the search finds the nearest solution. On boards of up to four tiles, it's compared with trying every layout. On larger ones, it's tested on generated boards that are two moves from a win.
 - Counting hints, Undo, Redo, Start over, and that the page saves the game in hand after each step, under the right puzzle. Generated sessions on the first two stops, in one tab and in two, are compared with a plain model of the rules above.
-- Everything on the screen, including the stars and the figures beside the census. One test works those figures out again from where the heads and bodies are drawn, and another reads each hint back from its marks. Others cover the mouse, touch, keys, interrupted drags, damaged saves, two tabs and small windows.
+- Everything on the screen, including the stars and the figures beside the census. One test works those figures out again from where the heads and bodies are drawn, and another reads each hint back from its marks. Others cover the mouse, touch, keys that are pressed or held, interrupted drags, damaged saves, two tabs and small windows.
 - That creatures open their eyes, blink, stretch and march off, and keep still for someone who asks for less motion. Page tests hold animations still, so test/motion.py measures them on the built site.
+- That a stray's ring is red and dashed and a wanted creature's green, and that a move makes a tone only while the sound is on, in test/senses.py. That each animal's head and body have a detail of their own, such as the goat's horns.
 
-No test looks at the colors, at whether a drawing resembles its animal, or at the sound, which nobody has listened to.
+No test looks at the other colors, or at what the sound is like, and nobody has listened to it.
 
 ## Where things are
 
