@@ -10,31 +10,44 @@ It's written in Stet, whose pages are experimental, and has been tried only in C
     stet prove             # proves the claims
     stet release           # writes the site to site/dist
 
-## Questions for the owner
-
-- Should a creature that the census doesn't list be allowed? The brief doesn't say. Here it stops a win. Allowing it would make every puzzle easier.
-- Should a stop that was won with hints be able to earn a star later? Here it can, on the same tiles, and Undo and Start over take moves off the score. The other way is to count all that was ever spent on it.
-- Should a hint that's showing outlast an Undo, a reload or a visit to another puzzle? Here it goes, and asking again counts as another.
-- Is a better search worth a longer wait? Three swaps from winning their own way, a player is hinted towards a further solution on under a tenth of the 3 × 3 boards tried, and about half of the 4 × 3 ones. Later hints then keep the tile that was placed.
-- Should saves be sturdier? A browser that's killed can lose a minute of play, and one of two tabs can lose a step if both save in the same instant. A save with one unreadable value starts the player afresh, though its text is kept under "progress.unread". Mending these means moving everyone's saves to another kind of storage.
-
 ## Playing
 
 - Tap a tile to turn it, or right-click to turn it back. Drag it onto another to swap them, or choose **Swap** and tap the two.
+- Choose **Pin** and tap a tile to pin or unpin it. The four arrow buttons that then show slide all the pinned tiles together.
 - Tap a line of the census to pick out its heads and bodies.
-- **Hint** marks a move, and **Do it** makes it. One hint sees one tile into place. A win with no hints earns a star.
-- By keyboard, the arrows go from tile to tile, R turns, S picks up and swaps, and H hints. Only the arrows, Undo and Redo repeat when held. **How to play** lists the rest.
+- **Hint** marks a move, and **Do it** makes it. One hint sees one tile into place, and pins it. A win with no hints earns a star.
+- By keyboard, the arrows go from tile to tile, R turns, S picks up and swaps, P pins, Shift with an arrow slides, and H hints. Only the plain arrows, Undo and Redo repeat when held. **How to play** lists the rest.
 
 ## The rules
 
 - Each inner seam makes at most one creature, from a head and a body. Two heads, two bodies and the outer rim make nothing.
 - The counts must match exactly. A creature that isn't listed isn't allowed, so every census ends with "Nobody else". A line such as "No fish-headed cats" warns of one stray whose halves are on the tiles.
 - Any layout with the right census wins. A board that's won takes no more moves until it's started over.
-- Hints come from a solution that the page has verified. It looks for the one nearest to the player's layout, among those that leave earlier hints' tiles where they were put. On a large board that's more than two moves from a win, that search may give up, and the hints then lead to the nearest that it knows.
-- Hints stay on a game's score through Undo, Start over and a reload. After a win, the next game begins with none.
-- There's one fresh puzzle of each size at a time. **Deal another** asks before it gives up one that has moves on it.
-- Boards, best scores and sightings are kept in the browser. Undo's history isn't. Two tabs on the same puzzle play one game: each follows the other's moves and hints, and can't undo past them.
+- There's one fresh puzzle of each size at a time. **Deal another** asks before it gives up one that has moves or pins on it.
+
+### Pins and slides
+
+- A pinned tile can't be turned or swapped. The advice says why, and nothing else changes: a hint stays, and so does a tile that's been picked up. Only a slide moves a pinned tile, apart from Undo, Redo and Start over.
+- Pinning and unpinning aren't moves and cost no star, but each is a step for Undo and Redo. Start over takes every pin out. A won board has no pins and takes none.
+- A slide carries every pinned tile one spot, with its pin. In each row, or each column for up and down, the loose tiles fill the remaining spots in their old order. It never loses, doubles or turns a tile, or changes what pinned neighbors make.
+- A slide is one move, and can win. It's refused, with the reason, if nothing is pinned or a pinned tile would leave the board.
+
+### Hints
+
+- Hints come from a solution that the page has verified, and never suggest a slide. It looks for the one nearest to the player's layout, among those that leave every pinned tile as it lies. With more than six tiles loose, that search may give up, and the hints then lead to the nearest that it knows. A hint may take up to a second.
+- If it finds none, the hint marks pins to take out, and **Do it** takes them all out in one step, which is one hint and no move. The remaining pins fit a verified solution. It marks the fewest possible on boards of up to six tiles, and elsewhere as few as it can find.
+- The advice says "No winning board keeps all these pins" only if that's certain, and otherwise that it couldn't find one.
+- When a hint's tile reaches its place, by **Do it** or by the player's own turn or swap, it's pinned in that same step. No later hint marks that pin. Unpinning the tile frees it, and a slide makes its pin an ordinary one.
+- Whatever is pinned, following the hints wins, with at most one hint that takes pins out and at most two moves a tile.
+- A hint that's showing ends with a slide, a pin changed by hand, Undo, Redo, Start over, a reload or a visit to another puzzle. Asking again counts as another.
+- Hints stay on a game's score through Undo, Start over and a reload, though Undo and Start over take moves off it. After a win, the next game begins with none, so a stop that was won with hints can still earn its star.
+
+### Saves
+
+- Boards, pins, best scores and sightings are kept in the browser. Undo's history isn't. A save from before there were pins opens with pins on just the tiles that hints placed.
+- Two tabs on the same puzzle play one game: each follows the other's moves, pins and hints, and can't undo past them.
 - A save names its puzzle only by its stop or its seed, so what those deal must never change.
+- Saving has limits. A browser that's killed can lose a minute of play, and one of two tabs can lose a step if both save in the same instant. A save with one unreadable value starts the player afresh, though its text is kept under "progress.unread".
 
 ## What's proved
 
