@@ -17,11 +17,15 @@ pub var game = @progress.bookmark(@choice)?.game() else Game(@choice.puzzle())
 var history = History<Game>.new()
 
 // Dragging always swaps. This says what a tap does, for those who can't drag or would rather not.
-pub type Tool = turn | swap
+pub type Tool = turn | swap | pin
 pub var tool = Tool.turn
 
 // The spot whose tile is waiting for another to swap with.
 pub var picked: Int? = none
+
+// Why the last thing that the player tried was refused. It lasts until they do something else.
+pub type Refusal = pinned(spot: Int)
+pub var refusal: Refusal? = none
 
 // One hint is about one spot, and lasts until the right tile lies there the right way round.
 var hinted_spot: Int? = none
@@ -35,7 +39,7 @@ pub live census = @game.puzzle.census
 pub live made = @game.creatures()
 pub live is_won = @game.is_won()
 pub live can_undo = @history.can_undo() and not @is_won
-pub live can_start_over = @game.moves > 0
+pub live can_start_over = @game.moves > 0 or @game.has_pins()
 pub live hint: Move? = if @hinted_spot is some(spot) { @game.hint_for(spot) } else { none }
 
 // Takes a puzzle up where it was left, or from the start if it was won.
@@ -116,6 +120,7 @@ fn save() {
 }
 
 pub fn make(move: Move) {
+  if @game.pin_against(move) is some(spot) { return refuse(:pinned(spot)) }
   put_down()
   before = @game
   if not @game.play(move) { return }
@@ -124,6 +129,16 @@ pub fn make(move: Move) {
   @history.record(before)
   if @is_won { @spotlight = none }
   if @hint is none or @is_won { @hinted_spot = none }
+  save()
+}
+
+pub fn refuse(reason: Refusal) { @refusal = reason }
+
+pub fn toggle_pin(spot: Int) {
+  before = @game
+  if not @game.toggle_pin(spot) { return }
+  clear_marks()
+  @history.record(before)
   save()
 }
 
@@ -164,15 +179,26 @@ fn clear_marks() {
 }
 
 pub fn tap(spot: Int) {
-  if @tool == :swap or @picked is not none { pick(spot) } else { make(:turn(spot, 1)) }
+  if @picked is not none { return pick(spot) }
+  match @tool {
+    :turn => make(:turn(spot, 1))
+    :swap => pick(spot)
+    :pin => toggle_pin(spot)
+  }
 }
 
 // Picks a tile up, or swaps it with the one that's been picked. Picking it twice puts it down.
 pub fn pick(spot: Int) {
-  if @picked is some(first) { make(:swap(first, spot)) } else if not @is_won { @picked = spot }
+  if @picked is some(first) { return make(:swap(first, spot)) }
+  if @game.is_pinned(spot) { return refuse(:pinned(spot)) }
+  @refusal = none
+  if not @is_won { @picked = spot }
 }
 
-pub fn put_down() { @picked = none }
+pub fn put_down() {
+  @picked = none
+  @refusal = none
+}
 
 pub fn use_tool(chosen: Tool) {
   @tool = chosen
@@ -180,5 +206,6 @@ pub fn use_tool(chosen: Tool) {
 }
 
 pub fn toggle_spotlight(creature: Creature) {
+  @refusal = none
   @spotlight = if @spotlight == creature { none } else { creature }
 }

@@ -46,3 +46,24 @@ pub fn choose(tab: BrowserTab, title: Str) {
 pub fn saved_progress(tab: BrowserTab) -> Progress {
   json.try_decode<Progress>(tab.stored(:local, "progress") else "") else Progress {}
 }
+
+pub fn advice(tab: BrowserTab) -> Text { tab.texts(css(".advice"))[0] }
+
+pub fn pin(tab: BrowserTab, numbers: [Int]) {
+  for number in numbers { tab.press_in(spot(number), "p") }
+}
+
+// The spots that show a pin, which have to be the ones whose labels say so.
+pub fn pins_on(tab: BrowserTab) -> List<Int> {
+  spots = List.filled_by(tab.count(css(".tile")), number => number)
+  drawn = spots.filter(number => tab.count(css("#spot-{number}.pinned .pin")) == 1)
+  expect drawn == spots.filter(number => tile_label(tab, number).contains("pinned"))
+  drawn
+}
+
+// The moves and the hints of the game on the table, as they're saved.
+pub fn score_so_far(tab: BrowserTab) -> (Int, Int) {
+  saved = saved_progress(tab)
+  mark = saved.bookmark(saved.current) else panic("the board isn't saved")
+  (mark.moves, mark.hints)
+}

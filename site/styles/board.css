@@ -60,6 +60,24 @@
 .tile.target > svg { scale: 0.88 }
 .tile:is(.picked, .target) .card-face { fill: #e6f3ff; stroke: #2c83c4; stroke-width: 5 }
 
+/* A pin sits in a corner, where no animal reaches, and doesn't turn with its tile. */
+.tile.pinned .card-face { fill: #e9e0f7; stroke: #5b3a9e; stroke-width: 5 }
+
+.pin {
+  position: absolute;
+  inset: 2% 2% auto auto;
+  display: grid;
+  place-items: center;
+  width: 21%;
+  height: 21%;
+  border-radius: 50%;
+  color: #fff;
+  background: #5b3a9e;
+  pointer-events: none;
+}
+
+.pin svg { width: 72%; height: 72%; fill: currentColor; rotate: 35deg }
+
 /* A half that isn't joined hangs back from the edge, so two heads or two bodies never touch. */
 .rim:not(.awake) { translate: 0 7px; scale: 0.86 }
 .rim.dimmed { opacity: 0.2 }

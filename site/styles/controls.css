@@ -17,8 +17,8 @@
 
 .controls { display: flex; flex-wrap: wrap; justify-content: center; gap: 0.5rem }
 .tools { display: flex }
-.page .tools button:first-child { border-radius: 999px 0 0 999px }
-.page .tools button:last-child { border-radius: 0 999px 999px 0; border-left: none }
+.page .tools button:not(:last-child) { border-top-right-radius: 0; border-bottom-right-radius: 0 }
+.page .tools button:not(:first-child) { border-top-left-radius: 0; border-bottom-left-radius: 0; border-left: none }
 .page .tools button[aria-pressed="true"] { color: var(--paper); background: var(--ink) }
 
 .advice {

@@ -3,6 +3,7 @@ import ./animals { Creature }
 import ./census { count_of }
 import ./hints { distance, first_wrong_spot, step_toward }
 import ./layout { Layout, Move }
+import ./pins { Pin, no_pins }
 import ./puzzle { Puzzle }
 import ./search
 
@@ -11,17 +12,25 @@ pub type Game {
   pub readonly puzzle: Puzzle,
   pub readonly layout: Layout,
   pub readonly moves: Int,
+  pub readonly pins: List<Pin>,
   pub readonly guide: Layout,
   pub readonly hinted: List<Int> = [],
 }
   claim @puzzle.set.fits(@layout)
   claim @puzzle.is_solved_by(@guide)
+  claim @pins.size == @layout.size()
+  // A board that's won has no pins.
+  claim if @puzzle.is_solved_by(@layout) {
+    every pin in @pins { pin == :loose }
+  }
 
 pub fn Game.new(puzzle: Puzzle) -> Game {
   claim not result.is_won()
   claim result.puzzle == puzzle and result.layout == puzzle.start and result.moves == 0
+  claim not result.has_pins()
 
-  Game { puzzle, layout: puzzle.start, moves: 0, guide: puzzle.solution }
+  pins = no_pins(puzzle.start.size())
+  Game { puzzle, layout: puzzle.start, moves: 0, pins, guide: puzzle.solution }
 }
 
 // Takes up a saved game. Returns none if the layout is for a board of another size.
@@ -32,7 +41,7 @@ pub fn Game.resume(puzzle: Puzzle, layout: Layout, moves: Int) -> Game? {
   }
 
   if puzzle.set.fits(layout) {
-    Game { puzzle, layout, moves, guide: puzzle.solution }
+    Game { puzzle, layout, moves, pins: no_pins(layout.size()), guide: puzzle.solution }
   } else {
     none
   }
@@ -70,27 +79,78 @@ pub fn Game.is_won(self) -> Bool {
   @puzzle.is_solved_by(@layout)
 }
 
+pub fn Game.is_pinned(self, spot: Int) -> Bool {
+  claim result == (0 <= spot < @pins.size and @pins[spot] != :loose)
+
+  @pins.get(spot) is some(pin) and pin != :loose
+}
+
+pub fn Game.has_pins(self) -> Bool {
+  claim result == any pin in @pins { pin != :loose }
+
+  @pins.any(pin => pin != :loose)
+}
+
+// Pins a loose tile, or unpins a pinned one. Returns false if the game is won.
+pub fn Game.toggle_pin(edit self, spot: Int) -> Bool {
+  require @puzzle.set.shape.has(spot)
+  claim result == not old @is_won()
+  claim identical(self, Game { ..old self, pins: @pins })
+  claim if result {
+    @pins[spot] == if old @is_pinned(spot) { :loose } else { :by_hand }
+  }
+
+  claim every at in 0..@pins.size { @pins[at] == old @pins[at] or (result and at == spot) }
+
+  if @is_won() { return false }
+  @pins[spot] = if @is_pinned(spot) { :loose } else { :by_hand }
+  true
+}
+
+// The spot of a pinned tile that this move would turn or swap.
+pub fn Game.pin_against(self, move: Move) -> Int? {
+  match move {
+    :swap(one, _) if @is_pinned(one) => one
+    :swap(_, other) if @is_pinned(other) => other
+    :turn(spot, _) if @is_pinned(spot) => spot
+    else => none
+  }
+}
+
 // Returns false if the move is refused. Once the game is won, they all are.
 pub fn Game.play(edit self, move: Move) -> Bool {
-  claim result == (old @layout.allows(move) and not old @is_won())
+  claim result
+    == (old @layout.allows(move) and old @pin_against(move) is none and not old @is_won())
   claim if result {
     @layout == old @layout.after(move) and @moves == old @moves + 1
   }
 
-  // Until they've won, a player can always turn any tile, and swap any two.
+  // Until they've won, a player can always turn any loose tile, and swap any two.
   spec spots = old (@puzzle.set.shape.columns * @puzzle.set.shape.rows)
   claim result
     == (not old @is_won() and match move {
-      :swap(one, other) => 0 <= one < spots and 0 <= other < spots and one != other
-      :turn(spot, turns) => 0 <= spot < spots and turns > 0
+      :swap(one, other) => 0 <= one < spots
+        and 0 <= other < spots
+        and one != other
+        and old @pins[one] == :loose
+        and old @pins[other] == :loose
+      :turn(spot, turns) => 0 <= spot < spots and turns > 0 and old @pins[spot] == :loose
     })
+
+  // A pinned tile stays just as it lies, and keeps its pin unless the game is won.
+  claim every at in 0..@pins.size {
+    if old @pins[at] != :loose { @layout.pieces[at] == old @layout.pieces[at] }
+  }
+
+  claim @is_won() or @pins == old @pins
 
   claim if not result { identical(self, old self) }
   claim @puzzle == old @puzzle and @guide == old @guide and @hinted == old @hinted
 
-  if not @layout.allows(move) or @is_won() { return false }
+  if not @layout.allows(move) or @pin_against(move) is not none or @is_won() { return false }
   @layout = @layout.after(move)
   @moves += 1
+  if @puzzle.is_solved_by(@layout) { @pins = no_pins(@pins.size) }
   true
 }
 

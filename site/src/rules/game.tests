@@ -69,3 +69,18 @@ test "only a creature that's new and wanted is a newcomer" {
   expect solved.newcomer_since(other) == Creature { head: :owl, body: :pig }
   expect other.newcomer_since(solved) is none
 }
+
+test "a pinned tile can't be turned or swapped until it's unpinned" {
+  var game = Game(square_puzzle())
+  move: Move = each(:turn(1, 1), :swap(1, 2), :swap(2, 1))
+  expect game.toggle_pin(1) and not game.play(move)
+  expect game.toggle_pin(1) and game == Game(square_puzzle())
+  expect game.play(move)
+}
+
+test "a win takes the pins out, and a won game takes none" {
+  var game = Game(square_puzzle())
+  expect game.toggle_pin(1) and game.play(:swap(0, 3)) and game.has_pins()
+  expect game.play(:turn(0, 3)) and game.is_won() and not game.has_pins()
+  expect not game.toggle_pin(1) and not game.has_pins()
+}

@@ -1,4 +1,5 @@
 // The tiles, and the ways to handle them.
+import icons { Icon }
 import page
 import extra/sortable/dragging { Point }
 import widgets/shortcuts { Listener }
@@ -72,6 +73,8 @@ pub view Board() {
     offset = Point { x: @drag.pointer.x - @pressed_at.x, y: @drag.pointer.y - @pressed_at.y }
     if offset.x.hypot(offset.y) >= slip { @has_dragged = true }
     if not @has_dragged { return }
+    spot = play.game.layout.spot_of(held.tile)
+    if play.game.is_pinned(spot) { return play.refuse(:pinned(spot)) }
     play.put_down()
     @carry = Carry { tile: held.tile, offset, over: spot_under(@drag.pointer) }
   }
@@ -113,13 +116,14 @@ fn spot_under(pointer: Point) -> Int? {
 }
 
 view TileButton(face: Face, carry: Carry?, ...button) {
-  live offset = if carry?.tile == face.tile { carry?.offset } else { none }
+  live offset = if carry?.tile == face.tile and not face.is_pinned { carry?.offset } else { none }
 
   <button
     id="spot-{face.spot}"
     class="tile plain"
     class.lifted={@offset is not none}
-    class.target={@offset is none and carry?.over == face.spot}
+    class.target={@offset is none and carry?.over == face.spot and not face.is_pinned}
+    class.pinned={face.is_pinned}
     class.picked={play.picked == face.spot}
     aria-label={face.label()}
     style.--column={face.column}
@@ -129,5 +133,6 @@ view TileButton(face: Face, carry: Carry?, ...button) {
     ...
   >
     <TilePicture face={face}/>
+    if face.is_pinned { <span class="pin"><Icon name={icons.pin}/></span> }
   </button>
 }

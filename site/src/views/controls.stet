@@ -1,7 +1,7 @@
 // The line of advice and the buttons below the board.
 import icons { Icon }
-import /site/src/play
-import ./hint { describe_hint }
+import /site/src/play { Refusal }
+import ./hint { describe_hint, place }
 import ./parade { NextButton, parade_delay }
 
 pub view Controls() {
@@ -13,6 +13,9 @@ pub view Controls() {
       </button>
       <button aria-pressed={play.tool == :swap} on.click={play.use_tool(:swap)}>
         <Icon name={icons.arrow_left_right}/>"Swap"
+      </button>
+      <button aria-pressed={play.tool == :pin} on.click={play.use_tool(:pin)}>
+        <Icon name={icons.pin}/>"Pin"
       </button>
     </div>
     <button disabled={not play.can_undo} on.click={play.undo()}>
@@ -47,6 +50,7 @@ view Onward() {
 
 fn advice() -> Text {
   if play.is_won { return "The census is complete." }
+  if play.refusal is some(refusal) { return describe_refusal(refusal) }
   if play.picked is not none { return "Now choose the tile to swap it with." }
   if play.hint is some(move) { return describe_hint(move, play.shape) }
   if play.spotlight is some(creature) {
@@ -56,5 +60,12 @@ fn advice() -> Text {
   match play.tool {
     :turn => "Tap a tile to turn it. Drag it onto another to swap."
     :swap => "Tap two tiles to swap them."
+    :pin => "Tap a tile to pin or unpin it."
+  }
+}
+
+fn describe_refusal(refusal: Refusal) -> Text {
+  match refusal {
+    :pinned(spot) => "The tile at {place(spot, play.shape)} is pinned. Unpin it to turn or swap it."
   }
 }

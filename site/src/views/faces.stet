@@ -12,7 +12,7 @@ pub data Joint { creature: Creature, is_wanted: Bool, partner: Int, seam: Int }
 // now.
 pub data Rim { key drawn_on: Side, side: Side, half: Half, joint: Joint? }
 
-pub data Face { key tile: Int, spot: Int, column: Int, row: Int, turns: Turns, rims: List<Rim> }
+pub data Face { key tile: Int, spot: Int, column: Int, row: Int, turns: Turns, is_pinned: Bool, rims: List<Rim> }
 
 // These stay in the order of their tiles, so that each keeps its element as it moves.
 pub fn faces_of(game: Game) -> List<Face> {
@@ -31,7 +31,7 @@ pub fn faces_of(game: Game) -> List<Face> {
       }
     })
 
-    Face { tile, spot, column: set.shape.column(spot), row: set.shape.row(spot), turns, rims }
+    Face { tile, spot, column: set.shape.column(spot), row: set.shape.row(spot), turns, is_pinned: game.is_pinned(spot), rims }
   })
 }
 
@@ -47,12 +47,12 @@ fn joint_at(game: Game, made: [Creature], edge: Edge) -> Joint? {
   }
 }
 
-// Such as "Row 1, column 2: top owl head, right pig body (owl-headed pig), …".
+// Such as "Row 1, column 2, pinned: top owl head, right pig body (owl-headed pig), …".
 pub fn Face.label(self) -> Text {
   halves = @rims.sorted_by(rim => Int(rim.side)).map(rim => {
     joined = if rim.joint is some(joint) { " ({joint.creature.label()})" } else { "" }
     "{rim.side.name} {rim.half.label()}{joined}"
   })
 
-  "Row {@row + 1}, column {@column + 1}: {halves.join(", ")}"
+  "Row {@row + 1}, column {@column + 1}{if @is_pinned { ", pinned" } else { "" }}: {halves.join(", ")}"
 }

@@ -11,7 +11,7 @@ pub fn describe_hint(move: Move, shape: Shape) -> Text {
   }
 }
 
-fn place(spot: Int, shape: Shape) -> Text {
+pub fn place(spot: Int, shape: Shape) -> Text {
   "row {shape.row(spot) + 1}, column {shape.column(spot) + 1}"
 }
 

@@ -4,7 +4,7 @@ import widgets/shortcuts { Command }
 import /site/src/play
 import /site/src/rules/shape { Edge, Side }
 
-pub type TileKey = go(Side) | turn | turn_back | pick
+pub type TileKey = go(Side) | turn | turn_back | pick | pin
 
 pub type GameKey = put_down | hint | undo | redo
 
@@ -17,6 +17,7 @@ pub fn tile_keys() -> List<Command<TileKey>> {
     Command { id: :turn, label: "Turn the tile", keys: "r" },
     Command { id: :turn_back, label: "Turn it back", keys: "shift+r" },
     Command { id: :pick, label: "Pick up, or swap", keys: "s" },
+    Command { id: :pin, label: "Pin, or unpin", keys: "p" },
   ]
 }
 
@@ -39,6 +40,7 @@ pub fn press_on_tile(key: TileKey, spot: Int, is_repeat: Bool) {
       play.pick(spot)
       focus_spot(spot)
     }
+    :pin => play.toggle_pin(spot)
   }
 }
 
