@@ -14,7 +14,7 @@ import ./views/notebook { Notebook }
 import ./views/parade { Celebration }
 import ./views/puzzles { Puzzles }
 
-// A new deal replaces the last of its size, so the player's moves on that go only if they say so.
+// A new deal replaces the last of its size, so the player's work on that goes only if they say so.
 claim before play.deal_fresh(strength) {
   Progress.unfinished(_, strength) returned none
     or Progress.has_work_on(_, strength) returned false

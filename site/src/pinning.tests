@@ -1,7 +1,11 @@
 // Pinning tiles on the page. Spots are numbered from 0 here, and from 1 in the ticket's cases.
 import test_tabs { css, open_tab, wait }
-import ./levels { Level }
-import ./player { advice, is_at_start, is_swapped, open_at, pin, pins_on, score_so_far, spot }
+import ./player {
+  advice, choose, is_at_start, is_swapped, open_at, pin, pins_on, open_with, score_so_far, spot,
+  tile_label,
+}
+import ./progress { Bookmark, Progress }
+import ./rules/layout { Piece, Turns }
 
 with test_tabs
 
@@ -113,4 +117,53 @@ test "a pin is large enough to see on a phone, and covers no animal" {
   for box in pins {
     expect box.width >= 16.0 and not halves.any(half => half.overlaps(box))
   }
+}
+
+test "pins are saved with their own board" {
+  tab = open_at(:stop(:lane))
+  pin(tab, [0, 2])
+  tab.reload()
+  expect pins_on(tab) == [0, 2] and tab.is_enabled("Start over")
+  choose(tab, "The Bakery")
+  expect pins_on(tab).is_empty()
+  choose(tab, "Pepper Lane")
+  expect pins_on(tab) == [0, 2]
+}
+
+test "a saved pin that's off the board, or on a board that's won, is left out" {
+  turns = Turns(each(0, 3))
+  pieces = [Piece { tile: 0 }, Piece { tile: 1, turns }]
+  mark = Bookmark {
+    choice: :stop(:gate),
+    pieces,
+    moves: 1,
+    hints: 0,
+    is_won: turns == 3,
+    pinned: [-1, 0, 0, 2],
+  }
+
+  shown: List<Int> = if mark.is_won { [] } else { [0] }
+  expect pins_on(open_with(Progress { bookmarks: [mark] })) == shown
+}
+
+test "a second tab follows the pins, and can't undo past them" {
+  first = open_at(:stop(:lane))
+  second = open_tab("/")
+  pin(second, [1])
+  pin(first, [2])
+  expect pins_on(first) == [1, 2] and pins_on(second) == [1, 2] and second.is_disabled("Undo")
+  first.click("Undo")
+  expect pins_on(second) == [1] and first.is_disabled("Undo")
+}
+
+test "Deal another asks about a board that has only pins on it, until they're taken out" {
+  tab = open_at(:fresh(:sneeze, 5))
+  first = tile_label(tab, 0)
+  pin(tab, [3])
+  tab.click("Deal another")
+  tab.click("Keep playing")
+  expect pins_on(tab) == [3] and tile_label(tab, 0) == first
+  pin(tab, [3])
+  tab.click("Deal another")
+  expect tile_label(tab, 0) != first
 }

@@ -60,6 +60,7 @@ fn catch_up() {
   theirs = mark.game() else return
   is_same = mark.choice == @choice
     and theirs.layout == @game.layout
+    and theirs.pins == @game.pins
     and theirs.moves == @game.moves
     and mark.hints == @hints_used
   if not is_same { lay_out(mark.choice, theirs, mark.hints) }

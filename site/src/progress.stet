@@ -5,6 +5,7 @@ import ./levels { Level }
 import ./rules/animals { Creature }
 import ./rules/game { Game }
 import ./rules/layout { Layout, Piece }
+import ./rules/pins { spots_with }
 
 // Where a puzzle was left. Its tiles aren't saved, since they can be dealt again.
 pub data Bookmark {
@@ -16,6 +17,8 @@ pub data Bookmark {
   // Where its hints were leading, and the spots that they were about. Older saves have neither.
   guide: List<Piece> = [],
   hinted: List<Int> = [],
+  // The spots that the player has pinned.
+  pinned: List<Int> = [],
 }
 
 pub data Score { level: Level, moves: Size, hints: Size }
@@ -45,6 +48,7 @@ pub fn Progress.record(edit self, choice: Choice, game: Game, counted: Size) {
     and mark.is_won == game.is_won()
     and mark.guide == game.guide.pieces
     and mark.hinted == game.hinted
+    and mark.pinned == spots_with(game.pins, :by_hand)
 
   // Whatever count it's given, a game that's under way loses no hint.
   claim if old @bookmark(choice) is some(was) and not was.is_won {
@@ -91,6 +95,7 @@ pub fn Progress.record(edit self, choice: Choice, game: Game, counted: Size) {
     is_won,
     guide: game.guide.pieces,
     hinted: game.hinted,
+    pinned: spots_with(game.pins, :by_hand),
   })
 
   if not is_won { return }
@@ -170,15 +175,17 @@ pub fn Progress.unfinished(self, strength: Strength) -> Choice? {
   )?.choice
 }
 
-// Whether a fresh puzzle of this strength has been begun and not yet won.
+// Whether a fresh puzzle of this strength has moves or pins on it, and isn't yet won.
 pub fn Progress.has_work_on(self, strength: Strength) -> Bool {
   claim result == any mark in @bookmarks {
-    mark.is_fresh(strength) and not mark.is_won and mark.moves > 0
+    mark.is_fresh(strength) and not mark.is_won and (mark.moves > 0 or not mark.pinned.is_empty())
   }
 
-  @bookmarks.any(
-    mark => share_a_place(mark.choice, :fresh(strength, 0)) and not mark.is_won and mark.moves > 0
-  )
+  @bookmarks.any(mark => {
+    share_a_place(mark.choice, :fresh(strength, 0))
+      and not mark.is_won
+      and (mark.moves > 0 or not mark.pinned.is_empty())
+  })
 }
 
 spec fn Bookmark.is_fresh(self, strength: Strength) -> Bool {
@@ -201,6 +208,7 @@ pub fn Bookmark.game(self) -> Game? {
   }
 
   var game = try Game.resume(@choice.puzzle(), try Layout.of(@pieces), @moves)
+  game.resume_pins(@pinned)
   if Layout.of(@guide) is some(guide) { game.resume_hints(guide, @hinted) }
   game
 }

@@ -47,6 +47,17 @@ pub fn Game.resume(puzzle: Puzzle, layout: Layout, moves: Int) -> Game? {
   }
 }
 
+// Takes up the pins that the player had put in.
+pub fn Game.resume_pins(edit self, pinned: [Int]) {
+  claim identical(self, Game { ..old self, pins: @pins })
+  claim every at in 0..@pins.size {
+    @pins[at] == if pinned.has(at) and not @is_won() { :by_hand } else { :loose }
+  }
+
+  if @is_won() { return }
+  @pins = List.filled_by(@pins.size, at => if pinned.has(at) { Pin.by_hand } else { Pin.loose })
+}
+
 // Takes up a saved game's hints. They're ignored unless `guide` is a solution.
 pub fn Game.resume_hints(edit self, guide: Layout, hinted: [Int]) {
   claim identical(self, Game { ..old self, guide: @guide, hinted: @hinted })

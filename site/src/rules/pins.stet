@@ -7,3 +7,15 @@ pub fn no_pins(size: Size) -> List<Pin> {
 
   List.filled(size, Pin.loose)
 }
+
+// The spots that have this kind of pin, in reading order.
+pub fn spots_with(pins: [Pin], kind: Pin) -> List<Int> {
+  claim every spot: Int { result.has(spot) == (0 <= spot < pins.size and pins[spot] == kind) }
+
+  var spots = List<Int>()
+  for spot, pin in pins {
+    if pin == kind { spots.push(spot) }
+  }
+
+  spots
+}
