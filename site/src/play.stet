@@ -7,6 +7,7 @@ import ./progress { Progress }
 import ./rules/animals { Creature }
 import ./rules/game { Game }
 import ./rules/layout { Move }
+import ./rules/shape { Side }
 import ./sound
 
 live saved = storage.slot("progress", Progress {}, on.outside_change: catch_up())
@@ -24,7 +25,7 @@ pub var tool = Tool.turn
 pub var picked: Int? = none
 
 // Why the last thing that the player tried was refused. It lasts until they do something else.
-pub type Refusal = pinned(spot: Int)
+pub type Refusal = pinned(spot: Int) | nothing_pinned | no_room(Side)
 pub var refusal: Refusal? = none
 
 // One hint is about one spot, and lasts until the right tile lies there the right way round.
@@ -125,11 +126,26 @@ pub fn make(move: Move) {
   put_down()
   before = @game
   if not @game.play(move) { return }
+  if @hint is none or @is_won { @hinted_spot = none }
+  finish_move(before)
+}
+
+pub fn slide(side: Side) {
+  if @is_won { return }
+  before = @game
+  if not @game.slide(side) {
+    return refuse(if @game.has_pins() { :no_room(side) } else { :nothing_pinned })
+  }
+
+  clear_marks()
+  finish_move(before)
+}
+
+fn finish_move(before: Game) {
   sound.clack()
   if @game.newcomer_since(before) is some(creature) { sound.call(creature.head) }
   @history.record(before)
   if @is_won { @spotlight = none }
-  if @hint is none or @is_won { @hinted_spot = none }
   save()
 }
 

@@ -67,3 +67,19 @@ pub fn score_so_far(tab: BrowserTab) -> (Int, Int) {
   mark = saved.bookmark(saved.current) else panic("the board isn't saved")
   (mark.moves, mark.hints)
 }
+
+// Each spot's tile, by the spot that it began on, and its turns. They stay in the document in the
+// order that they were dealt.
+pub fn pieces_on(tab: BrowserTab) -> List<(Int, Int)> {
+  var pieces = List.filled(tab.count(css(".tile")), (0, 0))
+  for tile in 0..pieces.size {
+    id = tab.attribute(css(".tile:nth-of-type({tile + 1})"), "id") else ""
+    style = tab.attribute(css("#{id} > svg"), "style") else ""
+    degrees = (style.cut(':').1 else "").cut_text("deg").0.trim().to_int() else panic("it has no angle")
+    pieces[id[5..].to_int() else panic("it has no spot")] = (tile, (degrees / 90).floor_mod(4))
+  }
+
+  pieces
+}
+
+pub fn unturned(tiles: [Int]) -> List<(Int, Int)> { tiles.map(tile => (tile, 0)) }

@@ -6,6 +6,8 @@ import ./layout { Layout, Move }
 import ./pins { Pin, no_pins }
 import ./puzzle { Puzzle }
 import ./search
+import ./shape { Edge, Side }
+import ./slide { has_room, slid_layout, slid_pins, stride }
 
 // `guide` is the solution that hints lead to, and `hinted` has the spots that they've been about.
 pub type Game {
@@ -162,6 +164,41 @@ pub fn Game.play(edit self, move: Move) -> Bool {
   @layout = @layout.after(move)
   @moves += 1
   if @puzzle.is_solved_by(@layout) { @pins = no_pins(@pins.size) }
+  true
+}
+
+// Slides every pinned tile one spot towards this side. Returns false if that's refused.
+pub fn Game.slide(edit self, side: Side) -> Bool {
+  spec shape = old @puzzle.set.shape
+  claim result == (old @has_pins() and every spot in 0..shape.size() {
+    old @pins[spot] == :loose or shape.facing(Edge { spot, side }) is not none
+  })
+
+  claim if result { @moves == old @moves + 1 } else { identical(self, old self) }
+  claim @puzzle == old @puzzle and @guide == old @guide
+
+  // Each pinned tile goes to the next spot with its pin, and there are no other pins.
+  claim every spot in 0..shape.size() {
+    if result and old @pins[spot] != :loose and shape.facing(Edge { spot, side }) is some(next) {
+      @layout.pieces[next.spot] == old @layout.pieces[spot]
+        and (@is_won() or @pins[next.spot] == :by_hand)
+    }
+  }
+
+  claim every spot in 0..shape.size() {
+    if result and @pins[spot] != :loose {
+      shape.facing(Edge { spot, side: side.opposite() }) is some(last) and old @pins[last.spot] != :loose
+    }
+  }
+
+  // No tile turns. That none is lost or doubled is true of every Layout.
+  claim every piece in @layout.pieces { old @layout.pieces.has(piece) }
+
+  if not @has_pins() or not has_room(@puzzle.set.shape, @pins, side) { return false }
+  step = stride(@puzzle.set.shape, side)
+  @layout = slid_layout(@layout, @pins, step)
+  @moves += 1
+  @pins = if @puzzle.is_solved_by(@layout) { no_pins(@pins.size) } else { slid_pins(@pins, step) }
   true
 }
 

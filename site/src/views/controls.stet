@@ -1,6 +1,7 @@
 // The line of advice and the buttons below the board.
 import icons { Icon }
 import /site/src/play { Refusal }
+import /site/src/rules/shape { Side }
 import ./hint { describe_hint, place }
 import ./parade { NextButton, parade_delay }
 
@@ -18,6 +19,7 @@ pub view Controls() {
         <Icon name={icons.pin}/>"Pin"
       </button>
     </div>
+    if play.tool == :pin { <SlideButtons/> }
     <button disabled={not play.can_undo} on.click={play.undo()}>
       <Icon name={icons.undo_2}/><span class="label">"Undo"</span>
     </button>
@@ -33,6 +35,24 @@ pub view Controls() {
       </button>
     }
   </div>
+}
+
+// They're never disabled, so that a press that's refused can be told why.
+view SlideButtons() {
+  <div class="slides" role="group" aria-label="Slide the pinned tiles">
+    for side in [Side.left, Side.top, Side.bottom, Side.right] {
+      <button class="round {side.name}" aria-label="Slide {direction(side)}" on.click={play.slide(side)}>
+        <Icon name={icons.arrow_up}/>
+      </button>
+    }
+  </div>
+}
+
+table direction(side: Side) -> Str {
+  :top    => "up"
+  :right  => "right"
+  :bottom => "down"
+  :left   => "left"
 }
 
 // This takes the Hint button's place, so it waits a moment, or one click too many would skip the
@@ -60,12 +80,14 @@ fn advice() -> Text {
   match play.tool {
     :turn => "Tap a tile to turn it. Drag it onto another to swap."
     :swap => "Tap two tiles to swap them."
-    :pin => "Tap a tile to pin or unpin it."
+    :pin => "Tap a tile to pin or unpin it. The arrows slide the pinned ones."
   }
 }
 
 fn describe_refusal(refusal: Refusal) -> Text {
   match refusal {
     :pinned(spot) => "The tile at {place(spot, play.shape)} is pinned. Unpin it to turn or swap it."
+    :nothing_pinned => "Nothing is pinned, so there's nothing to slide."
+    :no_room(side) => "Sliding {direction(side)} would take a pinned tile off the board."
   }
 }

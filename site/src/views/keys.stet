@@ -6,7 +6,7 @@ import /site/src/rules/shape { Edge, Side }
 
 pub type TileKey = go(Side) | turn | turn_back | pick | pin
 
-pub type GameKey = put_down | hint | undo | redo
+pub type GameKey = slide(Side) | put_down | hint | undo | redo
 
 pub fn tile_keys() -> List<Command<TileKey>> {
   [
@@ -23,6 +23,10 @@ pub fn tile_keys() -> List<Command<TileKey>> {
 
 pub fn game_keys() -> List<Command<GameKey>> {
   [
+    Command { id: :slide(:top), label: "Slide the pins up", keys: "shift+up" },
+    Command { id: :slide(:bottom), label: "Slide them down", keys: "shift+down" },
+    Command { id: :slide(:left), label: "Slide them left", keys: "shift+left" },
+    Command { id: :slide(:right), label: "Slide them right", keys: "shift+right" },
     Command { id: :put_down, label: "Put it down", keys: "escape" },
     Command { id: :hint, label: "Hint, or do it", keys: "h" },
     Command { id: :undo, label: "Undo", keys: "mod+z" },
@@ -48,6 +52,7 @@ pub fn press_on_tile(key: TileKey, spot: Int, is_repeat: Bool) {
 pub fn press_anywhere(key: GameKey, is_repeat: Bool) {
   if is_repeat and key is not :undo | :redo { return }
   match key {
+    :slide(side) => play.slide(side)
     :put_down => play.put_down()
     :hint => play.help()
     :undo => play.undo()
