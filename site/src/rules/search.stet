@@ -1,12 +1,14 @@
 // Looks for the solution that's nearest to the player's layout, so that a hint builds on their
 // work. Nothing here is trusted, since the game checks what's found.
 import ./animals { Creature, Half, join }
+import ./fitting { few_loose }
 import ./hints { gap }
 import ./layout { Layout, Piece, Turns }
 import ./puzzle { Puzzle }
 import ./shape { Edge, Side }
 
-// The page waits for the search, so it gives up after trying this many pieces.
+// The page waits for the search, so it gives up after trying this many pieces, unless few tiles are
+// loose.
 const max_tries = 400_000
 
 // Returns a solution that's less than `limit` from `layout`, and the nearest unless it gave up.
@@ -37,6 +39,7 @@ type Search {
   bound: Int = 0,
   best: List<Piece>? = none,
   tries: Int = 0,
+  may_give_up: Bool,
 }
 
 fn Search.new(puzzle: Puzzle, from: Layout, kept: [Int]) -> Search {
@@ -44,7 +47,8 @@ fn Search.new(puzzle: Puzzle, from: Layout, kept: [Int]) -> Search {
   for line in puzzle.census.lines { allowance[line.creature] = line.wanted }
   allowance[none] = puzzle.set.shape.seams().size - puzzle.census.total()
   is_kept = List.filled_by(from.size(), tile => kept.has(from.spot_of(tile)))
-  Search { puzzle, from, is_used: List.filled(from.size(), false), is_kept, allowance }
+  may_give_up = is_kept.count(one => not one) > few_loose
+  Search { puzzle, from, is_used: List.filled(from.size(), false), is_kept, allowance, may_give_up }
 }
 
 fn Search.fill_next_spot(edit self, distance: Int) {
@@ -64,7 +68,7 @@ fn Search.fill_next_spot(edit self, distance: Int) {
   for piece in @free_pieces(current) {
     further = distance + gap(current, piece)
     to_come = 2 * (emptied + if later.has(piece.tile) { 1 } else { 0 })
-    if further + to_come >= @bound or @tries >= max_tries { continue }
+    if further + to_come >= @bound or (@may_give_up and @tries >= max_tries) { continue }
     @tries += 1
     @try_piece(piece, neighbors, further)
   }

@@ -1,0 +1,115 @@
+// Chooses the solution that hints lead to, given the tiles that are pinned.
+import ./fitting { fit_around, wins_keeping }
+import ./hints { distance }
+import ./layout { Layout }
+import ./pins { Pin, keeps_hinted, keeps_pins, pins_against, spots_with }
+import ./puzzle { Puzzle }
+import ./search
+
+// The page waits for a hint, so fitting solutions round its pins stops after this many pieces.
+const max_tries = 12_000_000
+
+// `is_hopeless` is true only if it's certain that no solution keeps all the pins.
+pub data Guide { solution: Layout, is_hopeless: Bool = false }
+
+// Looks for the nearest solution that keeps every pin, or else for one that keeps as many as it
+// can. `known` is the one that hints have been leading to.
+pub fn choose_guide(puzzle: Puzzle, layout: Layout, pins: [Pin], known: Layout) -> Guide {
+  require puzzle.set.fits(layout) and pins.size == layout.size()
+  require puzzle.is_solved_by(known)
+  proved require keeps_hinted(known, layout, pins)
+  claim puzzle.is_solved_by(result.solution) and keeps_hinted(result.solution, layout, pins)
+  claim if keeps_pins(known, layout, pins) {
+    keeps_pins(result.solution, layout, pins)
+      and distance(layout, result.solution) <= distance(layout, known)
+  }
+
+  claim if result.is_hopeless {
+    every other: Layout {
+      not (puzzle.is_solved_by(other) and keeps_pins(other, layout, pins))
+    }
+  }
+
+  claim if pins.count(pin => pin == :loose) <= 6 {
+    result.is_hopeless or keeps_pins(result.solution, layout, pins)
+  }
+
+  is_pinned = pins.map(pin => pin != :loose)
+  for candidate in [known, puzzle.solution] {
+    if wins_keeping(puzzle, candidate, layout, is_pinned) {
+      return Guide { solution: nearer_than(candidate, puzzle, layout, is_pinned) }
+    }
+  }
+
+  var tries_left = max_tries
+  fit = fit_around(puzzle, layout, is_pinned, edit tries_left)
+  if fit is :found(found) {
+    return Guide { solution: nearer_than(found, puzzle, layout, is_pinned) }
+  }
+
+  // The player may still be close to a solution that this search didn't get to.
+  if fit == :gave_up and nearest(puzzle, layout, is_pinned, 2 * layout.size() + 1) is some(near) {
+    return Guide { solution: near }
+  }
+
+  solution = keeping_more_than(known, puzzle, layout, pins, edit tries_left) else known
+  Guide { solution, is_hopeless: fit == :impossible }
+}
+
+fn nearer_than(known: Layout, puzzle: Puzzle, layout: Layout, is_pinned: [Bool]) -> Layout {
+  nearest(puzzle, layout, is_pinned, distance(layout, known)) else known
+}
+
+// The search isn't trusted, so this checks what it finds.
+fn nearest(puzzle: Puzzle, layout: Layout, is_pinned: [Bool], limit: Int) -> Layout? {
+  require puzzle.set.fits(layout) and is_pinned.size == layout.size()
+  claim if result is some(found) {
+    wins_keeping(puzzle, found, layout, is_pinned) and distance(layout, found) < limit
+  }
+
+  kept = List.filled_by(layout.size(), spot => spot).filter(spot => is_pinned[spot])
+  found = try search.nearer_solution(puzzle, layout, limit, kept: kept)
+  if wins_keeping(puzzle, found, layout, is_pinned) and distance(layout, found) < limit {
+    found
+  } else {
+    none
+  }
+}
+
+// Tries taking out each one of the player's pins, then each two, and so on. Taking out few is also
+// the quickest to rule out, so the first solution that this finds keeps as many as any does.
+fn keeping_more_than(
+  known: Layout,
+  puzzle: Puzzle,
+  layout: Layout,
+  pins: [Pin],
+  edit tries_left: Int,
+) -> Layout? {
+  require puzzle.is_solved_by(known) and puzzle.set.fits(layout) and pins.size == layout.size()
+  claim if result is some(found) {
+    puzzle.is_solved_by(found) and keeps_hinted(found, layout, pins)
+  }
+
+  for count in 1..pins_against(known, layout, pins).size {
+    for freed in selections(spots_with(pins, :by_hand), count) {
+      is_kept = List.filled_by(pins.size, at => {
+        pins[at] == :by_hint or (pins[at] == :by_hand and not freed.has(at))
+      })
+
+      match fit_around(puzzle, layout, is_kept, edit tries_left) {
+        :found(solution) => return solution
+        :gave_up => return none
+        :impossible => {}
+      }
+    }
+  }
+
+  none
+}
+
+// Every way to choose this many of the spots.
+fn selections(spots: [Int], count: Int) -> List<List<Int>> {
+  if count == 0 { return [[]] }
+  if spots.size < count { return [] }
+  selections(spots[1..], count - 1).map(rest => [spots[0]] + rest) + selections(spots[1..], count)
+}

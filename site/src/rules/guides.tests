@@ -1,0 +1,55 @@
+import /site/src/choices { Choice }
+import /site/src/levels { Level }
+import ./fitting { all_solutions, all_subsets }
+
+fn by_hand(is_pinned: [Bool]) -> List<Pin> {
+  is_pinned.map(pinned => if pinned { Pin.by_hand } else { Pin.loose })
+}
+
+// The spots whose pins a solution would need out.
+fn clashes(solution: Layout, layout: Layout, pins: [Pin]) -> List<Int> {
+  List
+    .filled_by(pins.size, at => at)
+    .filter(at => pins[at] != :loose and solution.pieces[at] != layout.pieces[at])
+}
+
+// Compares the guide with the best of all the solutions that keep the hints' own pins.
+fn check_guide(puzzle: Puzzle, solutions: [Layout], layout: Layout, pins: [Pin]) {
+  allowed = solutions.filter(one => clashes(one, layout, pins).all(at => pins[at] == :by_hand))
+  guide = choose_guide(puzzle, layout, pins, allowed.last() else return)
+  expect allowed.has(guide.solution)
+
+  fewest = allowed.map(one => clashes(one, layout, pins).size).min()
+  expect clashes(guide.solution, layout, pins).size == fewest
+  expect guide.is_hopeless == (fewest != 0)
+
+  keeping = allowed.filter(one => clashes(one, layout, pins).is_empty())
+  if keeping.map(one => distance(layout, one)).min() is some(least) {
+    expect distance(layout, guide.solution) == least
+  }
+}
+
+test "on a small board, any pins get the nearest solution that keeps them, or the fewest taken out" {
+  set_time_limit(120s)
+  small = Level.all.filter(level => level.rows <= 2).map(level => Choice.stop(level))
+  puzzle = each(small + [Choice.fresh(:sniffle, 3), Choice.fresh(:sneeze, 3)]).puzzle()
+  solutions = all_solutions(puzzle)
+  for layout in [puzzle.start, puzzle.solution.after(:swap(0, 1)).after(:turn(1, 1))] {
+    for is_pinned in all_subsets(layout.size()) {
+      var pins = by_hand(is_pinned)
+      check_guide(puzzle, solutions, layout, pins)
+      pins[is_pinned.find(true) else continue] = :by_hint
+      check_guide(puzzle, solutions, layout, pins)
+    }
+  }
+}
+
+test "on a large board that's all pinned, two slips from a solution, only those pins come out" {
+  puzzle = each(Level.all.filter(level => level.rows == 3)).puzzle()
+  mine = Layout.of(puzzle.solution.pieces.reversed().map(piece => piece.turned(2)))
+    else panic("a tile was lost")
+  layout = mine.after(:swap(0, 4)).after(:turn(7, 1))
+  pins = List.filled(layout.size(), Pin.by_hand)
+  guide = choose_guide(puzzle, layout, pins, puzzle.solution)
+  expect guide.is_hopeless and 1 <= clashes(guide.solution, layout, pins).size <= 3
+}
