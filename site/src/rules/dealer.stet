@@ -5,7 +5,7 @@ import ./animals { Animal, Creature, Half, Part, body, head }
 import ./census { Census }
 import ./layout { Layout, Piece, Turns }
 import ./puzzle { Puzzle }
-import ./shape { Edge, Shape, Side }
+import ./shape { Edge, Shape }
 import ./tiles { Tile, TileSet }
 
 const max_attempts = 500
@@ -47,7 +47,7 @@ fn draw_solved_board(shape: Shape, census: Census, edit rng: Rng) -> List<Tile> 
   // The rim gets the halves of each forbidden creature, so that the census's warning is a real one.
   var bait =
     census.lines.filter(line => line.wanted == 0).flat_map(line => halves_of(line.creature))
-  var rim = all_edges(shape).filter(edge => not halves.has(edge))
+  var rim = shape.edges().filter(edge => not halves.has(edge))
   rng.shuffle(edit rim)
   for edge in rim {
     halves[edge] = bait.pop() else Half { animal: pick(cast, edit rng), part: any_part(edit rng) }
@@ -83,10 +83,6 @@ fn quiet_pair(cast: [Animal], edit rng: Rng) -> List<Half> {
 fn pick(cast: [Animal], edit rng: Rng) -> Animal { cast[rng.below(cast.size)] }
 
 fn any_part(edit rng: Rng) -> Part { Part.all[rng.below(2)] }
-
-fn all_edges(shape: Shape) -> List<Edge> {
-  List.filled_by(shape.size() * 4, at => Edge { spot: at / 4, side: Side.all[at % 4] })
-}
 
 // A hint to swap two tiles that look the same, or to turn one that wouldn't change, would be silly.
 fn has_lookalikes(tiles: [Tile]) -> Bool {

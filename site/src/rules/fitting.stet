@@ -1,9 +1,9 @@
 // Finds out whether any solution leaves certain tiles as they lie. A yes can be checked, but a no
 // can't, so this search is proved to miss nothing.
-import ./animals { Creature, join }
 import ./layout { Layout, Piece, Turns }
 import ./puzzle { Puzzle }
 import ./shape { Edge, Shape, Side }
+import ./tallies { Check, checks_of, tallies_of, tally_of }
 import ./tiles { TileSet }
 
 // With this many tiles loose, or fewer, a search never gives up.
@@ -24,17 +24,17 @@ pub fn fit_around(puzzle: Puzzle, layout: Layout, is_kept: [Bool], edit tries_le
   var trial = Trial {
     pieces: List.filled_by(layout.size(), at => if is_kept[at] { layout.pieces[at] } else { none }),
     is_used: List.filled_by(layout.size(), tile => is_kept[layout.spot_of(tile)]),
-    allowance: allowance_of(puzzle),
+    allowance: tallies_of(puzzle),
     tries_left,
     may_give_up: is_kept.count(kept => not kept) > few_loose,
   }
 
-  ending = trial.close_seams(puzzle.set, seams_in_order(puzzle.set.shape, is_kept), 0)
+  ending = trial.pass(puzzle.set, checks_in_order(puzzle.set.shape, is_kept), 0)
   tries_left = trial.tries_left
   match ending {
     :stuck => :impossible
     :gave_up => :gave_up
-    :closed => {
+    :passed => {
       found = Layout.of(trial.pieces.filter_map(piece => piece)) else panic("a tile was doubled")
       if not wins_keeping(puzzle, found, layout, is_kept) { panic("what was found doesn't win") }
       :found(found)
@@ -57,10 +57,8 @@ pub fn wins_keeping(puzzle: Puzzle, other: Layout, layout: Layout, is_kept: [Boo
   true
 }
 
-data Seam { one: Edge, other: Edge }
-
 // A board that's partly laid. `pieces` goes by spot, and `is_used` by tile. `allowance` says how
-// many more seams may make each creature, or may make nothing, and goes by `number_of`.
+// much may still be added to each tally.
 type Trial {
   pieces: List<Piece?>,
   is_used: List<Bool>,
@@ -69,36 +67,25 @@ type Trial {
   may_give_up: Bool,
 }
 
-type Ending = closed | stuck | gave_up
+type Ending = passed | stuck | gave_up
 
-const outcomes = 37
-
-fn number_of(made: Creature?) -> Int {
-  if made is some(creature) { 1 + 6 * Int(creature.head) + Int(creature.body) } else { 0 }
-}
-
-// Every solution makes what the puzzle's own does.
-fn allowance_of(puzzle: Puzzle) -> List<Int> {
-  made =
-    puzzle.set.shape.seams().map(seam => number_of(puzzle.set.creature_at(puzzle.solution, seam)))
-  List.filled_by(outcomes, number => made.count(other => other == number))
-}
-
-// Goes through the seams from `next` on, and backs up when one makes what isn't allowed.
-fn Trial.close_seams(edit self, set: TileSet, seams: [Seam], next: Size) -> Ending {
-  seam = seams.get(next) else return :closed
-  one = @pieces[seam.one.spot] else return @fill(set, seams, next, seam.one.spot)
-  other = @pieces[seam.other.spot] else return @fill(set, seams, next, seam.other.spot)
-  made = number_of(join(set.half_of(one, seam.one.side), set.half_of(other, seam.other.side)))
-  if @allowance[made] <= 0 { return :stuck }
-  @allowance[made] -= 1
-  ending = @close_seams(set, seams, next + 1)
-  @allowance[made] += 1
+// Goes through the checks from `next` on, and backs up when a tally would be too high.
+fn Trial.pass(edit self, set: TileSet, checks: [Check], next: Size) -> Ending {
+  if next >= checks.size { return :passed }
+  Check { edge, other, is_of_seam } = checks[next]
+  here = @pieces[edge.spot] else return @fill(set, checks, next, edge.spot)
+  there = @pieces[other.spot] else return @fill(set, checks, next, other.spot)
+  tally = tally_of(is_of_seam, set.half_of(here, edge.side), set.half_of(there, other.side))
+    else return @pass(set, checks, next + 1)
+  if @allowance[tally] <= 0 { return :stuck }
+  @allowance[tally] -= 1
+  ending = @pass(set, checks, next + 1)
+  @allowance[tally] += 1
   ending
 }
 
 // Tries each unused tile on an empty spot, in each of its turns.
-fn Trial.fill(edit self, set: TileSet, seams: [Seam], next: Size, spot: Int) -> Ending {
+fn Trial.fill(edit self, set: TileSet, checks: [Check], next: Size, spot: Int) -> Ending {
   if @may_give_up and @tries_left <= 0 { return :gave_up }
   for tile in 0..@is_used.size {
     if @is_used[tile] { continue }
@@ -106,7 +93,7 @@ fn Trial.fill(edit self, set: TileSet, seams: [Seam], next: Size, spot: Int) -> 
     for turns in 0..4 {
       @tries_left -= 1
       @pieces[spot] = Piece { tile, turns }
-      ending = @close_seams(set, seams, next)
+      ending = @pass(set, checks, next)
       if ending != :stuck { return ending }
     }
 
@@ -118,12 +105,10 @@ fn Trial.fill(edit self, set: TileSet, seams: [Seam], next: Size, spot: Int) -> 
 }
 
 // Any order gives the same verdict. This one grows the board out from the kept tiles, so that a
-// wrong piece soon meets a seam that rules it out.
-fn seams_in_order(shape: Shape, is_kept: [Bool]) -> List<Seam> {
+// wrong piece soon meets a check that rules it out.
+fn checks_in_order(shape: Shape, is_kept: [Bool]) -> List<Check> {
   rank = ranks(shape, is_kept)
-  shape.seams()
-    .map(one => Seam { one, other: shape.facing(one) else panic("a seam has two edges") })
-    .sorted_by(seam => max(rank[seam.one.spot], rank[seam.other.spot]))
+  checks_of(shape).sorted_by(check => max(rank[check.edge.spot], rank[check.other.spot]))
 }
 
 // When each spot is filled. The next is the one with the most neighbors, and then the leftmost.

@@ -1,4 +1,5 @@
 import /site/src/levels { Level }
+import ./animals { Creature, join }
 import ./census { count_of }
 
 // Every solution of a small puzzle. It lays tiles in reading order, and drops only a beginning that

@@ -7,14 +7,20 @@ import ./puzzle { Puzzle }
 import ./search
 
 // The page waits for a hint, so fitting solutions round its pins stops after this many pieces.
-const max_tries = 12_000_000
+const max_tries = 4_000_000
 
 // `is_hopeless` is true only if it's certain that no solution keeps all the pins.
 pub data Guide { solution: Layout, is_hopeless: Bool = false }
 
 // Looks for the nearest solution that keeps every pin, or else for one that keeps as many as it
 // can. `known` is the one that hints have been leading to.
-pub fn choose_guide(puzzle: Puzzle, layout: Layout, pins: [Pin], known: Layout) -> Guide {
+pub fn choose_guide(
+  puzzle: Puzzle,
+  layout: Layout,
+  pins: [Pin],
+  known: Layout,
+  tries: Int = max_tries,
+) -> Guide {
   require puzzle.set.fits(layout) and pins.size == layout.size()
   require puzzle.is_solved_by(known)
   proved require keeps_hinted(known, layout, pins)
@@ -41,7 +47,7 @@ pub fn choose_guide(puzzle: Puzzle, layout: Layout, pins: [Pin], known: Layout) 
     }
   }
 
-  var tries_left = max_tries
+  var tries_left = tries
   fit = fit_around(puzzle, layout, is_pinned, edit tries_left)
   if fit is :found(found) {
     return Guide { solution: nearer_than(found, puzzle, layout, is_pinned) }

@@ -1,6 +1,7 @@
 import /site/src/choices { Choice }
 import /site/src/levels { Level }
 import ./fitting { all_solutions, all_subsets }
+import ./search { upside_down }
 
 fn by_hand(is_pinned: [Bool]) -> List<Pin> {
   is_pinned.map(pinned => if pinned { Pin.by_hand } else { Pin.loose })
@@ -46,10 +47,34 @@ test "on a small board, any pins get the nearest solution that keeps them, or th
 
 test "on a large board that's all pinned, two slips from a solution, only those pins come out" {
   puzzle = each(Level.all.filter(level => level.rows == 3)).puzzle()
-  mine = Layout.of(puzzle.solution.pieces.reversed().map(piece => piece.turned(2)))
-    else panic("a tile was lost")
+  mine = upside_down(puzzle.solution)
   layout = mine.after(:swap(0, 4)).after(:turn(7, 1))
   pins = List.filled(layout.size(), Pin.by_hand)
   guide = choose_guide(puzzle, layout, pins, puzzle.solution)
   expect guide.is_hopeless and 1 <= clashes(guide.solution, layout, pins).size <= 3
+}
+
+test "a search that gives up doesn't call the pins hopeless, and still has a solution to lead to" {
+  puzzle = Level.green.puzzle()
+  pins = by_hand(List.filled_by(12, at => at == 5 or at == 6))
+  guide = choose_guide(puzzle, puzzle.start, pins, puzzle.solution, tries: 0)
+  expect guide == Guide { solution: puzzle.solution, is_hopeless: false }
+  expect not clashes(guide.solution, puzzle.start, pins).is_empty()
+}
+
+test "a search that gives up still finds a solution that keeps the pins and is a move away" {
+  puzzle = Level.green.puzzle()
+  mine = upside_down(puzzle.solution)
+  pins = by_hand(List.filled_by(12, at => at == 5))
+  expect choose_guide(puzzle, mine.after(:swap(0, 1)), pins, puzzle.solution, tries: 0).solution
+    == mine
+}
+
+test "on the largest board, no single pin makes the search give up" {
+  set_time_limit(120s)
+  puzzle = Level.green.puzzle()
+  spot = each(0..12)
+  var tries_left = max_tries
+  is_kept = List.filled_by(12, at => at == spot)
+  expect fit_around(puzzle, puzzle.start, is_kept, edit tries_left) != :gave_up
 }

@@ -59,7 +59,7 @@ test "at the Town Hall, a solution that's two swaps away is found" {
 }
 
 // Turning the whole board half round keeps every seam, so it makes another solution.
-fn upside_down(layout: Layout) -> Layout {
+pub fn upside_down(layout: Layout) -> Layout {
   Layout.of(layout.pieces.reversed().map(piece => piece.turned(2))) else panic("a tile was lost")
 }
 

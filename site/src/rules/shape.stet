@@ -62,6 +62,11 @@ pub fn Shape.facing(self, edge: Edge) -> Edge? {
   }
 }
 
+// Every side of every spot.
+pub fn Shape.edges(self) -> List<Edge> {
+  List.filled_by(@size() * 4, at => Edge { spot: at / 4, side: Side.all[at % 4] })
+}
+
 // Two edges meet at a seam, and it's named by the one on the left or above.
 pub fn Shape.is_seam(self, edge: Edge) -> Bool {
   @has(edge.spot) and edge.side is :right | :bottom and @facing(edge) is not none

@@ -1,0 +1,48 @@
+// The counts that every solution of a puzzle has in common. They all have as many seams that make
+// each creature, and as many that make nothing. So they leave the same halves spare, too.
+import ./animals { Half }
+import ./layout { Layout }
+import ./puzzle { Puzzle }
+import ./shape { Edge, Shape }
+import ./tiles { TileSet }
+
+// Something to count: what the seam at `edge` makes, or else whether the half there is spare.
+// `other` is the edge that faces it, which is itself on the rim, since no half joins its own kind.
+pub data Check { edge: Edge, other: Edge, is_of_seam: Bool }
+
+// The counts are numbered, so that a search can keep them in a list.
+pub const tally_count = 49
+
+// Which count this adds to, given the two halves that meet there. A half that's joined adds to none.
+pub fn tally_of(is_of_seam: Bool, half: Half, other: Half) -> Int? {
+  if half.part == other.part {
+    if is_of_seam { 36 } else { 37 + 2 * Int(half.animal) + Int(half.part) }
+  } else if not is_of_seam {
+    none
+  } else if half.part == :head {
+    6 * Int(half.animal) + Int(other.animal)
+  } else {
+    6 * Int(other.animal) + Int(half.animal)
+  }
+}
+
+pub fn tally_at(set: TileSet, layout: Layout, check: Check) -> Int? {
+  tally_of(check.is_of_seam, set.half_at(layout, check.edge), set.half_at(layout, check.other))
+}
+
+pub fn checks_of(shape: Shape) -> List<Check> {
+  shape.seams().map(edge => check_at(shape, edge, true)) + shape.edges().map(edge => check_at(shape, edge, false))
+}
+
+fn check_at(shape: Shape, edge: Edge, is_of_seam: Bool) -> Check {
+  Check { edge, other: shape.facing(edge) else edge, is_of_seam }
+}
+
+pub fn tallies_of(puzzle: Puzzle) -> List<Int> {
+  var tallies = List.filled(tally_count, 0)
+  for check in checks_of(puzzle.set.shape) {
+    if tally_at(puzzle.set, puzzle.solution, check) is some(tally) { tallies[tally] += 1 }
+  }
+
+  tallies
+}
