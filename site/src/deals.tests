@@ -5,7 +5,7 @@ import crc { crc32 }
 import test_tabs { css, open_blank_tab }
 import ./choices { Choice, Strength }
 import ./levels { Level }
-import ./player { choose, tile_label }
+import ./player { choose, pins_on, tile_label }
 import ./rules/animals { Half, body, head }
 import ./rules/layout { in_order }
 
@@ -84,6 +84,7 @@ test "a save from the first version opens on the same tiles, with its score" wit
     == "Row 1, column 1: top cat body, right goat head, bottom cat body (goat-headed cat), left cat body"
   expect tab.texts(css(".entry b"))[..4]
     == ["3 goat-headed cats", "1 pig-headed owl", "1 cat-headed pig", "No pig-headed cats"]
+  expect pins_on(tab).is_empty()
 
   choose(tab, "Market Square")
   expect tile_label(tab, 0)
@@ -92,4 +93,15 @@ test "a save from the first version opens on the same tiles, with its score" wit
   tab.click("Puzzles")
   expect tab.texts(css(".counted b")) == ["1. The Garden Gate"]
   expect tab.texts(css(".counted small")) == ["1 move, no hints"] and tab.count(css(".star")) == 1
+}
+
+// The page saved this after hints had placed the top row, and the player had turned its third tile.
+const save_before_pins: Str = embed "save_before_pins.json"
+
+test "a save from before there were pins has them on just the tiles that hints placed"
+    with test_tabs {
+  tab = open_blank_tab()
+  tab.store(:local, "progress", save_before_pins)
+  tab.visit("/")
+  expect pins_on(tab) == [0, 1, 3]
 }

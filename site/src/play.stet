@@ -5,7 +5,7 @@ import widgets/dialog
 import ./choices { Choice, Strength }
 import ./progress { Progress }
 import ./rules/animals { Creature }
-import ./rules/game { Game }
+import ./rules/game { Game, Hint }
 import ./rules/layout { Move }
 import ./rules/shape { Side }
 import ./sound
@@ -28,8 +28,8 @@ pub var picked: Int? = none
 pub type Refusal = pinned(spot: Int) | nothing_pinned | no_room(Side)
 pub var refusal: Refusal? = none
 
-// One hint is about one spot, and lasts until the right tile lies there the right way round.
-var hinted_spot: Int? = none
+// A hint about a spot lasts until the right tile lies there the right way round.
+pub var hint: Hint? = none
 pub var hints_used: Size = @progress.bookmark(@choice)?.hints else 0
 
 // The line of the census whose halves are picked out on the board.
@@ -41,7 +41,7 @@ pub live made = @game.creatures()
 pub live is_won = @game.is_won()
 pub live can_undo = @history.can_undo() and not @is_won
 pub live can_start_over = @game.moves > 0 or @game.has_pins()
-pub live hint: Move? = if @hinted_spot is some(spot) { @game.hint_for(spot) } else { none }
+pub live hinted_move: Move? = if @hint is some(:place(spot)) { @game.hint_for(spot) } else { none }
 
 // Takes a puzzle up where it was left, or from the start if it was won.
 pub fn open(chosen: Choice) {
@@ -126,7 +126,8 @@ pub fn make(move: Move) {
   put_down()
   before = @game
   if not @game.play(move) { return }
-  if @hint is none or @is_won { @hinted_spot = none }
+  if @hint is some(:place(spot)) and @game.pin_if_placed(spot) { @hint = none }
+  if @is_won { @hint = none }
   finish_move(before)
 }
 
@@ -181,18 +182,26 @@ pub fn start_over() {
   save()
 }
 
-// Shows a hint, or makes its move if one is showing.
+// Shows a hint, or does what it says if one is showing.
 pub fn help() {
-  if @hint is some(move) { return make(move) }
+  if @hinted_move is some(move) { return make(move) }
+  if @hint is some(:unpin(spots, _)) { return take_out(spots) }
   put_down()
-  @hinted_spot = @game.choose_hint()
-  if @hinted_spot is not none { @hints_used += 1 }
+  @hint = @game.choose_hint()
+  if @hint is not none { @hints_used += 1 }
+  save()
+}
+
+fn take_out(spots: [Int]) {
+  @history.record(@game)
+  @game.unpin(spots)
+  clear_marks()
   save()
 }
 
 fn clear_marks() {
   put_down()
-  @hinted_spot = none
+  @hint = none
 }
 
 pub fn tap(spot: Int) {

@@ -14,7 +14,7 @@ pub data Bookmark {
   moves: Size,
   hints: Size,
   is_won: Bool,
-  // Where its hints were leading, and the spots that they were about. Older saves have neither.
+  // Where its hints were leading, and the spots that they pinned. The oldest saves have neither.
   guide: List<Piece> = [],
   hinted: List<Int> = [],
   // The spots that the player has pinned.
@@ -47,7 +47,7 @@ pub fn Progress.record(edit self, choice: Choice, game: Game, counted: Size) {
     and mark.hints == hints
     and mark.is_won == game.is_won()
     and mark.guide == game.guide.pieces
-    and mark.hinted == game.hinted
+    and mark.hinted == spots_with(game.pins, :by_hint)
     and mark.pinned == spots_with(game.pins, :by_hand)
 
   // Whatever count it's given, a game that's under way loses no hint.
@@ -94,7 +94,7 @@ pub fn Progress.record(edit self, choice: Choice, game: Game, counted: Size) {
     hints: taken,
     is_won,
     guide: game.guide.pieces,
-    hinted: game.hinted,
+    hinted: spots_with(game.pins, :by_hint),
     pinned: spots_with(game.pins, :by_hand),
   })
 
@@ -204,7 +204,17 @@ pub fn Bookmark.game(self) -> Game? {
   claim if result is some(game)
       and Layout.of(@guide) is some(guide)
       and game.puzzle.is_solved_by(guide) {
-    game.guide == guide and game.hinted == @hinted
+    game.guide == guide and every at in 0..game.pins.size {
+      (game.pins[at] == :by_hint)
+        == (@hinted.has(at) and @pieces[at] == @guide[at] and not game.is_won())
+    }
+  }
+
+  claim if result is some(game) {
+    every at in 0..game.pins.size {
+      game.pins[at] == :by_hint
+        or (game.pins[at] == :by_hand) == (@pinned.has(at) and not game.is_won())
+    }
   }
 
   var game = try Game.resume(@choice.puzzle(), try Layout.of(@pieces), @moves)

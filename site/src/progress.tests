@@ -34,7 +34,7 @@ test "a fresh puzzle replaces only the last one of its own strength" {
   expect progress.unfinished(:sniffle) is none and progress.scores.is_empty()
 }
 
-type Step = hint | turn(u8) | swap(u8, u8) | reload
+type Step = hint | turn(u8) | swap(u8, u8) | pin(u8) | reload
 
 type Steps = List<Step> where it.size <= 12
 
@@ -46,23 +46,32 @@ test "no hint moves a tile that an earlier one placed, even after a reload" (
   var game = Game(choice.puzzle()), placed = Map<Int, Piece>()
   for step in steps + [Step.hint, Step.reload, Step.hint] {
     match step {
-      :hint => if game.choose_hint() is some(spot) {
-        while game.hint_for(spot) is some(move) and game.play(move) {}
-        for earlier, piece in placed { expect game.layout.pieces[earlier] == piece }
-        placed[spot] = game.layout.pieces[spot]
+      :hint => match game.choose_hint() {
+        some(:place(spot)) => {
+          while game.hint_for(spot) is some(move) and game.play(move) {}
+          expect game.pin_if_placed(spot)
+          placed[spot] = game.layout.pieces[spot]
+        }
+        some(:unpin(spots, _)) => {
+          expect not spots.any(spot => placed.has(spot))
+          game.unpin(spots)
+        }
+        none => {}
       }
+      // A tile that the player has unpinned is theirs again.
+      :pin(spot) => if game.toggle_pin(spot % 9) { _ = placed.swap_remove(spot % 9) }
       :turn(spot) => _ = game.play(:turn(spot % 9, 1))
       :swap(one, other) => _ = game.play(:swap(one % 9, other % 9))
       :reload => {
         var progress = Progress {}
         progress.record(choice, game, 0)
         saved = json.decode<Progress>(json.encode(progress))
+        expect saved.bookmark(choice)?.game() == game
         game = saved.bookmark(choice)?.game() else panic("the game wasn't saved")
       }
     }
 
-    // A tile that the player has moved is theirs again.
-    placed.retain((spot, piece) => game.layout.pieces[spot] == piece)
+    for earlier, piece in placed { expect game.layout.pieces[earlier] == piece }
   }
 }
 

@@ -1,26 +1,30 @@
 // A puzzle that's being played.
 import ./animals { Creature }
 import ./census { count_of }
+import ./guides { choose_guide }
 import ./hints { distance, first_wrong_spot, step_toward }
 import ./layout { Layout, Move }
-import ./pins { Pin, no_pins }
+import ./pins { Pin, keeps_hinted, keeps_pins, no_pins, pins_against }
 import ./puzzle { Puzzle }
-import ./search
 import ./shape { Edge, Side }
 import ./slide { has_room, slid_layout, slid_pins, stride }
 
-// `guide` is the solution that hints lead to, and `hinted` has the spots that they've been about.
+// A hint sees one spot's tile into place, or marks pins to take out. `is_certain` says that no
+// solution keeps them all, and otherwise none was found.
+pub type Hint = place(spot: Int) | unpin(spots: List<Int>, is_certain: Bool)
+
+// `guide` is the solution that hints lead to.
 pub type Game {
   pub readonly puzzle: Puzzle,
   pub readonly layout: Layout,
   pub readonly moves: Int,
   pub readonly pins: List<Pin>,
   pub readonly guide: Layout,
-  pub readonly hinted: List<Int> = [],
 }
   claim @puzzle.set.fits(@layout)
   claim @puzzle.is_solved_by(@guide)
   claim @pins.size == @layout.size()
+  claim keeps_hinted(@guide, @layout, @pins)
   // A board that's won has no pins.
   claim if @puzzle.is_solved_by(@layout) {
     every pin in @pins { pin == :loose }
@@ -60,14 +64,29 @@ pub fn Game.resume_pins(edit self, pinned: [Int]) {
   @pins = List.filled_by(@pins.size, at => if pinned.has(at) { Pin.by_hand } else { Pin.loose })
 }
 
-// Takes up a saved game's hints. They're ignored unless `guide` is a solution.
+// Takes up a saved game's hints. They're ignored unless `guide` is a solution. A save from before
+// there were pins also lists spots whose tiles never got there, or have left, and those get no pin.
 pub fn Game.resume_hints(edit self, guide: Layout, hinted: [Int]) {
-  claim identical(self, Game { ..old self, guide: @guide, hinted: @hinted })
-  claim if @puzzle.is_solved_by(guide) { @guide == guide and @hinted == hinted }
+  proved require every pin in @pins { pin != :by_hint }
+  claim identical(self, Game { ..old self, guide: @guide, pins: @pins })
+  claim if @puzzle.is_solved_by(guide) { @guide == guide } else { identical(self, old self) }
+  claim every at in 0..@pins.size {
+    @pins[at]
+      == if @puzzle.is_solved_by(guide)
+          and not @is_won()
+          and hinted.has(at)
+          and @layout.pieces[at] == guide.pieces[at] {
+            :by_hint
+          } else {
+            old @pins[at]
+          }
+  }
 
   if not @puzzle.is_solved_by(guide) { return }
   @guide = guide
-  @hinted = hinted
+  for spot in 0..@pins.size {
+    if hinted.has(spot) { _ = @pin_if_placed(spot) }
+  }
 }
 
 pub fn Game.creatures(self) -> List<Creature> { @puzzle.set.creatures(@layout) }
@@ -158,7 +177,7 @@ pub fn Game.play(edit self, move: Move) -> Bool {
   claim @is_won() or @pins == old @pins
 
   claim if not result { identical(self, old self) }
-  claim @puzzle == old @puzzle and @guide == old @guide and @hinted == old @hinted
+  claim @puzzle == old @puzzle and @guide == old @guide
 
   if not @layout.allows(move) or @pin_against(move) is not none or @is_won() { return false }
   @layout = @layout.after(move)
@@ -170,9 +189,10 @@ pub fn Game.play(edit self, move: Move) -> Bool {
 // Slides every pinned tile one spot towards this side. Returns false if that's refused.
 pub fn Game.slide(edit self, side: Side) -> Bool {
   spec shape = old @puzzle.set.shape
-  claim result == (old @has_pins() and every spot in 0..shape.size() {
-    old @pins[spot] == :loose or shape.facing(Edge { spot, side }) is not none
-  })
+  claim result
+    == (old @has_pins() and every spot in 0..shape.size() {
+      old @pins[spot] == :loose or shape.facing(Edge { spot, side }) is not none
+    })
 
   claim if result { @moves == old @moves + 1 } else { identical(self, old self) }
   claim @puzzle == old @puzzle and @guide == old @guide
@@ -187,7 +207,8 @@ pub fn Game.slide(edit self, side: Side) -> Bool {
 
   claim every spot in 0..shape.size() {
     if result and @pins[spot] != :loose {
-      shape.facing(Edge { spot, side: side.opposite() }) is some(last) and old @pins[last.spot] != :loose
+      shape.facing(Edge { spot, side: side.opposite() }) is some(last)
+        and old @pins[last.spot] != :loose
     }
   }
 
@@ -202,37 +223,72 @@ pub fn Game.slide(edit self, side: Side) -> Bool {
   true
 }
 
-// Chooses a spot to give a hint about. It first looks for a solution that's nearer than the guide,
-// and never takes one that's further, so hints can't go round in circles.
-pub fn Game.choose_hint(edit self) -> Int? {
-  claim identical(self, Game { ..old self, guide: @guide, hinted: @hinted })
-  claim distance(@layout, @guide) <= distance(@layout, old @guide)
+// The guide becomes the best solution that's found for the pins. It never changes from one that
+// keeps them all to one that doesn't, or that's further away, so hints can't go round in circles.
+pub fn Game.choose_hint(edit self) -> Hint? {
+  claim identical(self, Game { ..old self, guide: @guide })
   claim (result is none) == @is_won()
-  claim if result is some(spot) { @puzzle.set.shape.has(spot) and @hint_for(spot) is not none }
+  claim if keeps_pins(old @guide, @layout, @pins) {
+    result is not some(:unpin(_, _)) and distance(@layout, @guide) <= distance(@layout, old @guide)
+  }
 
-  // A tile that a hint has put in place stays in place, unless the player moves it.
-  claim if result is some(spot) { @hinted.has(spot) }
-  claim every spot in old @hinted {
-    if @layout.pieces.get(spot) == old @guide.pieces.get(spot) {
-      @hinted.has(spot) and @layout.pieces.get(spot) == @guide.pieces.get(spot)
+  claim if result is some(:place(spot)) {
+    keeps_pins(@guide, @layout, @pins)
+      and @puzzle.set.shape.has(spot)
+      and @hint_for(spot) is not none
+  }
+
+  // It marks just the pins that the guide needs out, and never one that a hint put in.
+  claim if result is some(:unpin(spots, _)) {
+    not spots.is_empty()
+      and (every spot in spots { @pins.get(spot) == :by_hand })
+      and every at in 0..@pins.size {
+        spots.has(at) == (@pins[at] != :loose and @guide.pieces[at] != @layout.pieces[at])
+      }
+  }
+
+  // It never says that pins can't win when they can.
+  claim if result is some(:unpin(_, true)) {
+    every other: Layout {
+      not (@puzzle.is_solved_by(other) and keeps_pins(other, @layout, @pins))
     }
   }
 
+  claim if result is some(:unpin(_, false)) { @pins.count(pin => pin == :loose) > 6 }
+
   if @is_won() { return none }
 
-  // A hinted tile that the player has moved is free to go anywhere again.
-  @hinted = @hinted.filter(spot => @layout.pieces.get(spot) == @guide.pieces.get(spot))
-  limit = distance(@layout, @guide)
-  if search.nearer_solution(@puzzle, @layout, limit, kept: @hinted) is some(found)
-      and @puzzle.is_solved_by(found)
-      and distance(@layout, found) < limit
-      and @hinted.all(spot => found.pieces.get(spot) == @layout.pieces.get(spot)) {
-    @guide = found
+  chosen = choose_guide(@puzzle, @layout, @pins, @guide)
+  @guide = chosen.solution
+  spots = pins_against(@guide, @layout, @pins)
+  if not spots.is_empty() { return :unpin(spots, chosen.is_hopeless) }
+  :place(try first_wrong_spot(@layout, @guide))
+}
+
+// Takes out the pins that a hint has marked.
+pub fn Game.unpin(edit self, spots: [Int]) {
+  claim identical(self, Game { ..old self, pins: @pins })
+  claim every at in 0..@pins.size {
+    @pins[at] == if spots.has(at) { :loose } else { old @pins[at] }
   }
 
-  wrong = try first_wrong_spot(@layout, @guide)
-  @hinted.push(wrong)
-  wrong
+  for spot, edit pin in @pins {
+    if spots.has(spot) { pin = :loose }
+  }
+}
+
+// Pins the tile that a hint was about, if it has reached its place. Returns whether it has.
+pub fn Game.pin_if_placed(edit self, spot: Int) -> Bool {
+  require @puzzle.set.shape.has(spot)
+  claim result == (@layout.pieces[spot] == @guide.pieces[spot])
+  claim identical(self, Game { ..old self, pins: @pins })
+  claim every at in 0..@pins.size {
+    @pins[at] == if at == spot and result and not @is_won() { :by_hint } else { old @pins[at] }
+  }
+
+  if @layout.pieces[spot] != @guide.pieces[spot] { return false }
+  if not @is_won() { @pins[spot] = :by_hint }
+  true
 }
 
 // The next move for this spot, or none once it matches the guide.
@@ -264,19 +320,24 @@ pub fn Game.hint_for(self, spot: Int) -> Move? {
 }
 
 // The page doesn't call this. It's here for its claim, which says that from wherever a game stands,
-// following the hints wins it in at most two moves for each tile.
-fn after_following_hints(start: Game) -> Game {
-  claim result.is_won() and result.moves <= start.moves + 2 * start.layout.size()
+// and whatever is pinned, following the hints wins it in at most two moves for each tile. It also
+// returns how many of those hints took pins out.
+fn after_following_hints(start: Game) -> (Game, Int) {
+  claim result.0.is_won() and result.0.moves <= start.moves + 2 * start.layout.size()
+  claim result.1 <= 1
 
-  var game = start
-  spec limit = start.moves + 2 * start.layout.size()
-  while game.choose_hint() is some(spot) {
-    invariant game.moves + distance(game.layout, game.guide) <= limit
-
-    while game.hint_for(spot) is some(move) and game.play(move) {
-      invariant game.moves + distance(game.layout, game.guide) <= limit
+  var game = start, unpinnings = 0
+  while game.choose_hint() is some(hint) {
+    match hint {
+      :unpin(spots, _) => {
+        game.unpin(spots)
+        unpinnings += 1
+      }
+      :place(spot) => while game.hint_for(spot) is some(move) and game.play(move) {
+        _ = game.pin_if_placed(spot)
+      }
     }
   }
 
-  game
+  (game, unpinnings)
 }

@@ -24,7 +24,7 @@ test "a saved layout has to fit the board" {
 
 test "following the hints wins every level, in at most two moves for each tile" {
   var game = Game(each(Level.all).puzzle())
-  while game.choose_hint() is some(spot) {
+  while game.choose_hint() is some(:place(spot)) {
     expect game.play(game.hint_for(spot) else panic("the hint has no move"))
   }
 
@@ -37,16 +37,19 @@ test "hints win a fresh puzzle, however the player has left it" (seed: u32, mess
   for (one, other) in mess {
     _ = game.play(:swap(one % 6, other % 6))
     _ = game.play(:turn(one % 6, other / 6 % 4))
+    if one >= 128 { _ = game.toggle_pin(other % 6) }
+    if other >= 128 { _ = game.slide(Side.all[one % 4]) }
   }
 
-  expect after_following_hints(game).is_won()
+  (won, unpinnings) = after_following_hints(game)
+  expect won.is_won() and won.moves <= game.moves + 12 and unpinnings <= 1
 }
 
 test "a hint finishes the player's own solution, and not the one that was dealt" {
   // With the last tile turned right round, the dealt solution is 2 away, and another is 1 away.
   layout = in_order(4).after(:turn(3, 2)).after(:turn(0, 1))
   var game = Game.resume(square_puzzle(), layout, 0) else panic("it fits")
-  expect game.choose_hint() == 0 and game.hint_for(0) == :turn(0, 3)
+  expect game.choose_hint() == :place(0) and game.hint_for(0) == :turn(0, 3)
   expect game.hint_for(3) is none
 }
 
@@ -56,11 +59,14 @@ test "a later hint doesn't move a tile that an earlier one put in place" {
     else panic("no layout")
   var game = Game.resume(Level.hall.puzzle(), layout, 0) else panic("it fits")
   var placed = Map<Int, Piece>()
-  while game.choose_hint() is some(spot) {
+  while game.choose_hint() is some(:place(spot)) {
     while game.hint_for(spot) is some(move) and game.play(move) {}
+    expect game.pin_if_placed(spot)
     for earlier, piece in placed { expect game.layout.pieces[earlier] == piece }
     placed[spot] = game.layout.pieces[spot]
   }
+
+  expect game.is_won()
 }
 
 test "only a creature that's new and wanted is a newcomer" {

@@ -1,6 +1,7 @@
 // Pins, which hold tiles as they lie. A board's pins are a list with one item for each spot.
 import ./layout { Layout }
 
+// A hint never asks for a pin to come out that an earlier one put in.
 pub type Pin = loose | by_hand | by_hint
 
 pub fn no_pins(size: Size) -> List<Pin> {

@@ -5,7 +5,7 @@ import extra/sortable/dragging { Point }
 import widgets/shortcuts { Listener }
 import /site/src/play
 import ./faces { Face, faces_of }
-import ./hint { HintMarks }
+import ./hint { HintMarks, UnpinMarks }
 import ./keys
 import ./tile { TilePicture }
 
@@ -102,7 +102,8 @@ pub view Board() {
           on.contextmenu.prevent={right_click(face.spot)}
         />
       }
-      if play.hint is some(move) { <HintMarks move={move} shape={play.shape}/> }
+      if play.hinted_move is some(move) { <HintMarks move={move} shape={play.shape}/> }
+      if play.hint is some(:unpin(spots, _)) { <UnpinMarks spots={spots} shape={play.shape}/> }
       <p class="atchoo" aria-hidden="true">"Atchoo!"</p>
     </div>
   </div>

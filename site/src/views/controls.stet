@@ -2,11 +2,17 @@
 import icons { Icon }
 import /site/src/play { Refusal }
 import /site/src/rules/shape { Side }
-import ./hint { describe_hint, place }
+import ./hint { describe_hint, describe_unpinning, place }
 import ./parade { NextButton, parade_delay }
 
 pub view Controls() {
   <p class="advice" role="status">{advice()}</p>
+  // The marks are only a picture, and their places would make the advice too long for a phone.
+  <p class="marked sr-only" role="status">
+    if play.hint is some(:unpin(spots, _)) {
+      "Marked: {spots.map(spot => place(spot, play.shape)).join("; ")}."
+    }
+  </p>
   <div class="controls">
     <div class="tools" role="group" aria-label="What a tap does">
       <button aria-pressed={play.tool == :turn} on.click={play.use_tool(:turn)}>
@@ -72,7 +78,8 @@ fn advice() -> Text {
   if play.is_won { return "The census is complete." }
   if play.refusal is some(refusal) { return describe_refusal(refusal) }
   if play.picked is not none { return "Now choose the tile to swap it with." }
-  if play.hint is some(move) { return describe_hint(move, play.shape) }
+  if play.hinted_move is some(move) { return describe_hint(move, play.shape) }
+  if play.hint is some(:unpin(spots, is_certain)) { return describe_unpinning(spots.size, is_certain) }
   if play.spotlight is some(creature) {
     return "Showing {creature.head.name} heads and {creature.body.name} bodies."
   }

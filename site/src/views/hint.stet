@@ -11,6 +11,16 @@ pub fn describe_hint(move: Move, shape: Shape) -> Text {
   }
 }
 
+pub fn describe_unpinning(count: Int, is_certain: Bool) -> Text {
+  reason = if is_certain {
+    "No winning board keeps all these pins"
+  } else {
+    "The hint couldn't find a winning board with these pins"
+  }
+
+  "{reason}. Take out the {if count == 1 { "marked one" } else { "{count} marked" }}."
+}
+
 pub fn place(spot: Int, shape: Shape) -> Text {
   "row {shape.row(spot) + 1}, column {shape.column(spot) + 1}"
 }
@@ -22,11 +32,7 @@ table times(turns: Int) -> Str {
 }
 
 pub view HintMarks(move: Move, shape: Shape) {
-  <svg
-    class="hint"
-    viewBox="0 0 {shape.columns * tile_width} {shape.rows * tile_width}"
-    aria-hidden="true"
-  >
+  <Overlay shape={shape}>
     match move {
       :swap(one, other) => {
         (x1, y1) = center(one, shape)
@@ -44,6 +50,27 @@ pub view HintMarks(move: Move, shape: Shape) {
         <text y="6">"{turns}"</text>
       </Marker>
     }
+  </Overlay>
+}
+
+pub view UnpinMarks(spots: [Int], shape: Shape) {
+  <Overlay shape={shape}>
+    for spot in spots {
+      <Marker spot={spot} shape={shape}>
+        // A pin that's struck out.
+        <path class="hint-arrow" d="M-7-14H7M-4-14V-4L-10 5H10L4-4V-14M0 5V16M-14-11L14 13"/>
+      </Marker>
+    }
+  </Overlay>
+}
+
+view Overlay(shape: Shape, children: view()) {
+  <svg
+    class="hint"
+    viewBox="0 0 {shape.columns * tile_width} {shape.rows * tile_width}"
+    aria-hidden="true"
+  >
+    children()
   </svg>
 }
 

@@ -61,8 +61,9 @@ test "a hint that's been followed doesn't come back when its tile is moved again
   tab.click("Hint")
   expect tab.texts(css(".advice")) == ["Swap row 3, column 4 with row 1, column 1."]
   while tab.is_visible("Do it") { tab.click("Do it") }
+  tab.press_in(spot(0), "p")
   tab.click(spot(0))
-  expect tab.count(css(".hint")) == 0
+  expect tab.count(css(".hint")) == 0 and saved_progress(tab).bookmarks[0].moves == 3
 }
 
 test "one hint pays for both the swap and the turn that see its tile into place" with test_tabs {
@@ -82,4 +83,11 @@ test "an Undo or a Redo with nothing to take back leaves the hint showing" with 
   tab.click("Hint")
   tab.press(each("ctrl+z", "ctrl+shift+z"))
   expect tab.texts(css(".advice")) == ["Turn the tile at row 1, column 2 three times."]
+}
+
+test "a hint to take pins out says that they can't win only if that's certain" {
+  expect describe_unpinning(1, true)
+    == "No winning board keeps all these pins. Take out the marked one."
+  expect describe_unpinning(3, false)
+    == "The hint couldn't find a winning board with these pins. Take out the 3 marked."
 }
