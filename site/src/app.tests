@@ -1,7 +1,7 @@
-import test_tabs { css, open_tab, wait }
-import ./choices { Choice }
+import test_tabs { BrowserTab, css, open_tab, wait }
+import ./choices { Choice, Strength }
 import ./levels { Level }
-import ./player { open_at, spot }
+import ./player { follow_hints, open_at, pin, spot }
 
 with test_tabs
 
@@ -16,6 +16,59 @@ test "the census, the board and the buttons all fit the window" {
     box = tab.bounding_box(css(part))
     expect box.x >= 0.0 and box.x + box.width <= F64(width) and box.y + box.height <= F64(height)
   }
+}
+
+// The board is above the advice and the buttons, and they're all in the window and clear of each
+// other.
+fn check_play_area(tab: BrowserTab, width: Int, height: Int) {
+  board = tab.bounding_box(css(".cloth-mat"))
+  below = tab.bounding_boxes(css(".advice, .tools, .controls > button, .slides button"))
+  boxes = below + [board] + tab.bounding_boxes(css(".masthead"))
+  notebook = tab.bounding_box(css(".notebook"))
+  for at, box in boxes {
+    expect box.x >= 0.0 and box.x + box.width <= F64(width)
+    expect box.y >= 0.0 and box.y + box.height <= F64(height)
+    expect not box.overlaps(notebook) and not boxes[..at].any(other => other.overlaps(box))
+  }
+
+  for box in below { expect box.y >= board.y + board.height }
+  expect tab.bounding_box(spot(0)).width >= 80.0
+}
+
+test "on a phone, either way up, the board, the advice and the buttons stay in view together" {
+  set_time_limit(120s)
+  stops = Level.all.map(level => Choice.stop(level))
+  tab = open_at(each(stops + Strength.all.map(strength => Choice.fresh(strength, 0))))
+  tab.set_reduced_motion(true)
+  for stage in 0..5 {
+    match stage {
+      0 => {}
+      1 => tab.click("Pin")
+      2 => {
+        pin(tab, List.filled_by(tab.count(css(".tile")), number => number))
+        tab.press("h")
+      }
+      3 => tab.press_in(spot(0), "r")
+      else => follow_hints(tab)
+    }
+
+    for (width, height) in [(390, 800), (800, 370)] {
+      tab.resize(width, height)
+      check_play_area(tab, width, height)
+    }
+  }
+}
+
+test "choosing Pin moves neither the board nor the other buttons, and its own are in view" {
+  set_time_limit(120s)
+  tab = open_at(:stop(:hall))
+  tab.set_reduced_motion(true)
+  (width, height) = each((360, 740), (390, 800), (800, 370), (1024, 700), (1280, 720))
+  tab.resize(width, height)
+  before = tab.bounding_boxes(css(".cloth-mat, .controls"))
+  tab.click("Pin")
+  expect tab.bounding_boxes(css(".cloth-mat, .controls")) == before
+  check_play_area(tab, width, height)
 }
 
 test "on a narrow phone, the census's lines aren't printed over each other" {

@@ -1,7 +1,7 @@
 /* The tiles lie on a spotted handkerchief, which is as large as the window has room for. */
 .cloth-mat {
   --hem: clamp(9px, 1.8vw, 22px);
-  --tile: clamp(96px, (100dvh - 250px) / var(--rows), 330px);
+  --tile: clamp(96px, (100dvh - 254px) / var(--rows), 330px);
   width: min(100%, var(--tile) * var(--columns) + 2 * var(--hem));
   padding: var(--hem);
   border-radius: calc(var(--hem) + 12px);

@@ -21,7 +21,7 @@
 .page .tools button:not(:first-child) { border-top-left-radius: 0; border-bottom-left-radius: 0; border-left: none }
 .page .tools button[aria-pressed="true"] { color: var(--paper); background: var(--ink) }
 
-.slides { display: flex; gap: 0.2rem }
+.slides { display: flex; gap: 0.2rem; margin-inline-start: 0.4rem }
 .slides .right svg { rotate: 90deg }
 .slides .bottom svg { rotate: 180deg }
 .slides .left svg { rotate: 270deg }

@@ -1,9 +1,10 @@
 /* On a narrow screen the census goes above the board, where both can be seen at once. */
 @media (max-width: 56rem) and (orientation: portrait), (max-width: 40rem) {
   .masthead { padding: 0.6rem 0.6rem 0.2rem }
-  .table { grid-template-columns: minmax(0, 1fr); align-content: start; gap: 0.7rem; padding: 0.4rem 0.6rem 1rem }
-  .cloth-mat { --tile: clamp(96px, (100dvh - 440px) / var(--rows), 300px) }
-  .play-area { gap: 0.55rem }
+  .table { grid-template-columns: minmax(0, 1fr); align-content: start; gap: 0.7rem; padding: 0.4rem 0.6rem 0.6rem }
+  .cloth-mat { --tile: clamp(80px, (100dvh - var(--all-but-tiles, 525px)) / var(--rows), 300px) }
+  .play-area { grid-template: "board" "advice" minmax(2.6rem, auto) "controls" "slides" 2.6rem / minmax(0, 1fr); row-gap: 0.45rem }
+  .slides { gap: 0.6rem; margin: 0 }
 
   .notebook { order: -1; gap: 0.3rem; padding: 0.55rem 0.75rem 0.3rem }
   .notebook hgroup { display: flex; flex-wrap: wrap; align-items: baseline; justify-content: space-between }
@@ -12,6 +13,7 @@
 
   /* The largest boards need the room more than their stories do. */
   .table:has(#spot-8) .story:not(:has(button)) { display: none }
+  .table:has(#spot-8):not(:has(.story button)) { --all-but-tiles: 480px }
 
   .census ul { grid-template-columns: 1fr 1fr; column-gap: 0.6rem }
   .entry { gap: 0.3rem; min-height: 3.2rem; padding: 0 }
@@ -31,14 +33,17 @@
   .mark { display: none }
 }
 
-/* A phone on its side keeps the two columns, and makes both smaller. */
+/* A phone on its side keeps the two columns, and gives the whole of one to the board and its buttons. */
 @media (max-height: 32rem) and (min-width: 40.01rem) {
-  .masthead { padding-block: 0.3rem 0 }
-  .table { grid-template-columns: minmax(0, 1fr) 17rem; align-items: start; gap: 1rem }
-  .cloth-mat { --tile: calc((100dvh - 90px) / var(--rows)) }
-  .notebook { gap: 0.3rem; padding: 0.6rem 0.8rem }
+  .page { grid-template: "play masthead" auto "play notebook" 1fr / minmax(0, 1fr) 17rem; gap: 0.3rem 0.6rem; padding: 0.4rem 0.6rem }
+  .masthead { grid-area: masthead; gap: 0.3rem; padding: 0 }
+  .table { display: contents }
+  .play-area { --advice-height: 2.6rem; grid-area: play; align-self: start; row-gap: 0.3rem }
+  .cloth-mat { --hem: 8px; --tile: calc((100dvh - 126px) / var(--rows)) }
+  .advice { padding-inline: 0.5rem; font-size: 0.8rem }
+  .notebook { grid-area: notebook; align-self: start; gap: 0.3rem; padding: 0.6rem 0.8rem }
   .notebook h2 { font-size: 1.1rem }
-  .masthead h1 { font-size: 1.2rem }
+  .masthead h1 { font-size: 0.8rem }
   .table:has(#spot-4) .story:not(:has(button)), .census .tip { display: none }
   .likeness { --height: 2.3rem }
   .mark { width: 1.9rem; height: 1.9rem; font-size: 0.75rem }
@@ -46,12 +51,22 @@
   .entry b { font-size: 0.85rem }
 }
 
-/* These buttons keep their words for screen readers. */
-@media (max-width: 46rem) {
+/* These buttons keep their words for screen readers. Those below the board run out of room first. */
+@media (max-width: 72rem) {
+  .controls .label { position: absolute; width: 1px; height: 1px; overflow: hidden; clip-path: inset(50%) }
+  .page .controls button:has(> .label) { width: 2.6rem; padding: 0 }
+}
+
+@media (max-width: 46rem), (max-height: 32rem) {
   .label { position: absolute; width: 1px; height: 1px; overflow: hidden; clip-path: inset(50%) }
   .page button:has(> .label) { width: 2.6rem; padding: 0 }
   .masthead nav, .controls { gap: 0.3rem }
   .page .controls button { font-size: 0.85rem }
   .page .controls button:not(:has(> .label)) { padding-inline: 0.5rem }
   .controls { --hint-width: 4.8rem }
+}
+
+/* The tools keep their words and lose their pictures, so that the buttons fit on one line. */
+@media (max-width: 30rem), (max-width: 48rem) and (max-height: 32rem) {
+  .tools svg, .controls .primary svg { display: none }
 }

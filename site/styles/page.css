@@ -39,4 +39,15 @@ h1, h2 { font-family: var(--font-heading); font-weight: 700 }
   padding: 0.5rem 1.5rem 1.25rem;
 }
 
-.play-area { display: grid; grid-template-columns: minmax(0, 1fr); justify-items: center; gap: 0.8rem }
+/* The slide buttons have a place of their own, so nothing moves under a finger when they appear. */
+.play-area {
+  display: grid;
+  grid-template: "board board" "advice slides" minmax(var(--advice-height, 2.8rem), auto) "controls controls" / minmax(0, 1fr) auto;
+  place-items: center;
+  row-gap: 0.5rem;
+}
+
+.cloth-mat { grid-area: board }
+.advice { grid-area: advice }
+.slides { grid-area: slides }
+.controls { grid-area: controls }

@@ -76,7 +76,7 @@ dialog.panel {
 .guide .unseen { border-style: dashed; background: none; color: var(--soft-ink) }
 .guide .unseen .portrait { filter: brightness(0); opacity: 0.14 }
 
-.lessons, .key-lists {
+.lessons, .notes, .key-lists {
   display: grid;
   grid-template-columns: repeat(auto-fit, minmax(min(14rem, 100%), 1fr));
   align-items: start;
@@ -88,6 +88,7 @@ dialog.panel {
 
 .lessons li { display: grid; justify-items: center; gap: 0.2rem; margin: 0; text-align: center }
 .lessons svg { height: 10rem }
-.lessons p { font-size: 0.9rem; line-height: 1.35; color: var(--soft-ink) }
+.notes li { margin: 0 }
+.lessons p, .notes p { font-size: 0.9rem; line-height: 1.35; color: var(--soft-ink) }
 .key-lists { font-size: 0.9rem }
 .key-lists dl { margin: 0 }

@@ -25,7 +25,6 @@ pub view Controls() {
         <Icon name={icons.pin}/>"Pin"
       </button>
     </div>
-    if play.tool == :pin { <SlideButtons/> }
     <button disabled={not play.can_undo} on.click={play.undo()}>
       <Icon name={icons.undo_2}/><span class="label">"Undo"</span>
     </button>
@@ -41,6 +40,7 @@ pub view Controls() {
       </button>
     }
   </div>
+  if play.tool == :pin { <SlideButtons/> }
 }
 
 // They're never disabled, so that a press that's refused can be told why.

@@ -36,6 +36,27 @@ pub view Help(on.close) {
         </g>
       </Lesson>
     </ul>
+    <h3 class="eyebrow">"Pins, slides and hints"</h3>
+    <ul class="notes">
+      <li>
+        <b>"Pin what's settled"</b>
+        <p>
+          "Choose Pin and tap a tile, or press P, to pin or unpin it. A pinned tile can't be turned or swapped. Pins aren't moves and cost no star. Undo takes one back, and Start over takes them all out."
+        </p>
+      </li>
+      <li>
+        <b>"Slide them together"</b>
+        <p>
+          "Shift with an arrow key, or an arrow button while Pin is chosen, slides all the pinned tiles one spot, unless one would leave the board. The loose tiles fill the gaps in their old order, and nothing turns. That's one move."
+        </p>
+      </li>
+      <li>
+        <b>"Hints keep your pins"</b>
+        <p>
+          "If a hint can't find a win that keeps them all, it marks some, and Do it takes those out. A hint pins the tile that it puts in place, and later hints leave that pin alone unless you unpin or slide it. Any hint costs the star."
+        </p>
+      </li>
+    </ul>
     <h3 class="eyebrow">"Keys"</h3>
     <div class="key-lists">
       <shortcuts.Sheet commands={keys.tile_keys()}/>

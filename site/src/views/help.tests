@@ -6,6 +6,10 @@ test "the help gives the rules and the keys, and Escape closes it" with test_tab
   expect tab.texts(css(".lessons b"))
     == ["Any head joins any body", "Two heads sleep on", "The counts must be exact"]
   expect tab.has_text(role(:dialog), "Pick up, or swap") and tab.has_text(role(:dialog), "Redo")
+  expect tab.texts(css(".notes b"))
+    == ["Pin what's settled", "Slide them together", "Hints keep your pins"]
+  expect tab.has_text(role(:dialog), "Pin, or unpin")
+    and tab.has_text(role(:dialog), "Slide the pins up")
   tab.press("escape")
   expect tab.count(role(:dialog)) == 0
 }
