@@ -75,7 +75,8 @@ pub fn pieces_on(tab: BrowserTab) -> List<(Int, Int)> {
   for tile in 0..pieces.size {
     id = tab.attribute(css(".tile:nth-of-type({tile + 1})"), "id") else ""
     style = tab.attribute(css("#{id} > svg"), "style") else ""
-    degrees = (style.cut(':').1 else "").cut_text("deg").0.trim().to_int() else panic("it has no angle")
+    degrees =
+      (style.cut(':').1 else "").cut_text("deg").0.trim().to_int() else panic("it has no angle")
     pieces[id[5..].to_int() else panic("it has no spot")] = (tile, (degrees / 90).floor_mod(4))
   }
 

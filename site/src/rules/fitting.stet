@@ -3,7 +3,9 @@
 import ./layout { Layout, Piece, Turns }
 import ./puzzle { Puzzle }
 import ./shape { Edge, Shape, Side }
-import ./tallies { Check, checks_of, tallies_of, tally_of }
+import ./tallies {
+  Check, checks_of, count_in, solutions_tally_alike, tallies_of, tally_count, tally_of,
+}
 import ./tiles { TileSet }
 
 // With this many tiles loose, or fewer, a search never gives up.
@@ -29,7 +31,14 @@ pub fn fit_around(puzzle: Puzzle, layout: Layout, is_kept: [Bool], edit tries_le
     may_give_up: is_kept.count(kept => not kept) > few_loose,
   }
 
-  ending = trial.pass(puzzle.set, checks_in_order(puzzle.set.shape, is_kept), 0)
+  checks = checks_in_order(puzzle.set.shape, is_kept)
+  prove every goal: Layout {
+    if wins_keeping(puzzle, goal, layout, is_kept) { trial.leads_to(goal, puzzle.set, checks, 0) }
+  } by {
+    solutions_tally_alike(puzzle, goal, checks)
+  }
+
+  ending = trial.pass(puzzle.set, checks, 0)
   tries_left = trial.tries_left
   match ending {
     :stuck => :impossible
@@ -69,8 +78,33 @@ type Trial {
 
 type Ending = passed | stuck | gave_up
 
+// Whether `goal` is a way to finish this board that passes the checks from `next` on.
+spec fn Trial.leads_to(self, goal: Layout, set: TileSet, checks: [Check], next: Int) -> Bool {
+  set.fits(goal)
+    and @pieces.size == goal.size()
+    and @is_used.size == goal.size()
+    and @allowance.size == tally_count
+    and (every at in 0..goal.size() {
+      if @pieces[at] is some(piece) {
+        goal.pieces[at] == piece
+      } else {
+        not @is_used[goal.pieces[at].tile]
+      }
+    })
+    and every tally in 0..tally_count {
+      count_in(checks[next..], set, goal, tally) <= @allowance[tally]
+    }
+}
+
 // Goes through the checks from `next` on, and backs up when a tally would be too high.
 fn Trial.pass(edit self, set: TileSet, checks: [Check], next: Size) -> Ending {
+  claim @may_give_up == old @may_give_up and (@may_give_up or result != :gave_up)
+  claim @allowance == old @allowance
+  claim if result == :stuck { @pieces == old @pieces and @is_used == old @is_used }
+  claim if result == :stuck {
+    every goal: Layout { not (old self).leads_to(goal, set, checks, next) }
+  }
+
   if next >= checks.size { return :passed }
   Check { edge, other, is_of_seam } = checks[next]
   here = @pieces[edge.spot] else return @fill(set, checks, next, edge.spot)
@@ -86,13 +120,43 @@ fn Trial.pass(edit self, set: TileSet, checks: [Check], next: Size) -> Ending {
 
 // Tries each unused tile on an empty spot, in each of its turns.
 fn Trial.fill(edit self, set: TileSet, checks: [Check], next: Size, spot: Int) -> Ending {
+  proved require 0 <= spot < @pieces.size and @pieces[spot] is none and next < checks.size
+  claim @may_give_up == old @may_give_up and (@may_give_up or result != :gave_up)
+  claim @allowance == old @allowance
+  claim if result == :stuck { @pieces == old @pieces and @is_used == old @is_used }
+  claim if result == :stuck {
+    every goal: Layout { not (old self).leads_to(goal, set, checks, next) }
+  }
+
   if @may_give_up and @tries_left <= 0 { return :gave_up }
   for tile in 0..@is_used.size {
+    invariant @may_give_up == old @may_give_up and @allowance == old @allowance
+    invariant @is_used == old @is_used and @pieces.with_item_at(spot, none) == old @pieces
+    invariant every goal: Layout {
+      if (old self).leads_to(goal, set, checks, next) { goal.pieces[spot].tile >= tile }
+    }
+
     if @is_used[tile] { continue }
     @is_used[tile] = true
     for turns in 0..4 {
+      invariant @may_give_up == old @may_give_up and @allowance == old @allowance
+      invariant @is_used == (old @is_used).with_item_at(tile, true)
+        and @pieces.with_item_at(spot, none) == old @pieces
+      invariant every goal: Layout {
+        if (old self).leads_to(goal, set, checks, next) and goal.pieces[spot].tile == tile {
+          goal.pieces[spot].turns >= turns
+        }
+      }
+
       @tries_left -= 1
       @pieces[spot] = Piece { tile, turns }
+      prove every goal: Layout {
+        if (old self).leads_to(goal, set, checks, next)
+            and goal.pieces[spot] == Piece { tile, turns } {
+          @leads_to(goal, set, checks, next)
+        }
+      }
+
       ending = @pass(set, checks, next)
       if ending != :stuck { return ending }
     }
@@ -107,6 +171,8 @@ fn Trial.fill(edit self, set: TileSet, checks: [Check], next: Size, spot: Int) -
 // Any order gives the same verdict. This one grows the board out from the kept tiles, so that a
 // wrong piece soon meets a check that rules it out.
 fn checks_in_order(shape: Shape, is_kept: [Bool]) -> List<Check> {
+  claim is_permutation(result, checks_of(shape))
+
   rank = ranks(shape, is_kept)
   checks_of(shape).sorted_by(check => max(rank[check.edge.spot], rank[check.other.spot]))
 }

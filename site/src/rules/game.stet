@@ -212,6 +212,19 @@ pub fn Game.slide(edit self, side: Side) -> Bool {
     }
   }
 
+  // Two pinned neighbors make what they did.
+  claim every edge: Edge {
+    if result
+        and shape.has(edge.spot)
+        and old @pins[edge.spot] != :loose
+        and shape.facing(edge) is some(other)
+        and old @pins[other.spot] != :loose
+        and shape.facing(Edge { spot: edge.spot, side }) is some(next) {
+      @puzzle.set.creature_at(@layout, Edge { spot: next.spot, side: edge.side })
+        == @puzzle.set.creature_at(old @layout, edge)
+    }
+  }
+
   // No tile turns. That none is lost or doubled is true of every Layout.
   claim every piece in @layout.pieces { old @layout.pieces.has(piece) }
 
@@ -307,6 +320,11 @@ pub fn Game.hint_for(self, spot: Int) -> Move? {
     }
   }
 
+  // While the guide keeps the pins, none is in its way.
+  claim if result is some(move) and keeps_pins(@guide, @layout, @pins) {
+    @pin_against(move) is none
+  }
+
   // A swap fetches this spot's tile, and a turn finishes it, so a hint is two moves at most.
   claim if result is some(move) {
     match move {
@@ -327,13 +345,25 @@ fn after_following_hints(start: Game) -> (Game, Int) {
   claim result.1 <= 1
 
   var game = start, unpinnings = 0
+  spec limit = start.moves + 2 * start.layout.size()
   while game.choose_hint() is some(hint) {
+    invariant game.layout.size() == start.layout.size()
+    invariant game.moves == start.moves
+      or (keeps_pins(game.guide, game.layout, game.pins)
+        and game.moves + distance(game.layout, game.guide) <= limit)
+    invariant unpinnings == 0
+      or (unpinnings == 1 and keeps_pins(game.guide, game.layout, game.pins))
+
     match hint {
       :unpin(spots, _) => {
         game.unpin(spots)
         unpinnings += 1
       }
       :place(spot) => while game.hint_for(spot) is some(move) and game.play(move) {
+        invariant game.layout.size() == start.layout.size()
+          and keeps_pins(game.guide, game.layout, game.pins)
+        invariant game.moves + distance(game.layout, game.guide) <= limit
+
         _ = game.pin_if_placed(spot)
       }
     }

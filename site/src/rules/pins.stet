@@ -12,7 +12,9 @@ pub fn no_pins(size: Size) -> List<Pin> {
 
 // The spots that have this kind of pin, in reading order.
 pub fn spots_with(pins: [Pin], kind: Pin) -> List<Int> {
-  claim every spot: Int { result.has(spot) == (0 <= spot < pins.size and pins[spot] == kind) }
+  claim every spot: Int {
+    result.has(spot) == (0 <= spot < pins.size and pins[spot] == kind)
+  }
 
   var spots = List<Int>()
   for spot, pin in pins {
@@ -27,7 +29,9 @@ pub fn pins_against(goal: Layout, layout: Layout, pins: [Pin]) -> List<Int> {
   require goal.size() == pins.size and layout.size() == pins.size
   claim every spot: Int {
     result.has(spot)
-      == (0 <= spot < pins.size and pins[spot] != :loose and goal.pieces[spot] != layout.pieces[spot])
+      == (0 <= spot < pins.size
+        and pins[spot] != :loose
+        and goal.pieces[spot] != layout.pieces[spot])
   }
 
   claim result.is_empty() == keeps_pins(goal, layout, pins)
@@ -42,10 +46,14 @@ pub fn pins_against(goal: Layout, layout: Layout, pins: [Pin]) -> List<Int> {
 
 // Whether `goal` leaves every pinned tile of `layout` as it lies.
 pub spec fn keeps_pins(goal: Layout, layout: Layout, pins: [Pin]) -> Bool {
-  every at in 0..pins.size { pins[at] == :loose or goal.pieces.get(at) == layout.pieces.get(at) }
+  every at in 0..pins.size {
+    pins[at] == :loose or goal.pieces.get(at) == layout.pieces.get(at)
+  }
 }
 
 // The same, for just the pins that hints put in.
 pub spec fn keeps_hinted(goal: Layout, layout: Layout, pins: [Pin]) -> Bool {
-  every at in 0..pins.size { pins[at] != :by_hint or goal.pieces.get(at) == layout.pieces.get(at) }
+  every at in 0..pins.size {
+    pins[at] != :by_hint or goal.pieces.get(at) == layout.pieces.get(at)
+  }
 }

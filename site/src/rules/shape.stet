@@ -64,7 +64,35 @@ pub fn Shape.facing(self, edge: Edge) -> Edge? {
 
 // Every side of every spot.
 pub fn Shape.edges(self) -> List<Edge> {
-  List.filled_by(@size() * 4, at => Edge { spot: at / 4, side: Side.all[at % 4] })
+  claim result == edges_of_first(@size())
+
+  var edges = List<Edge>()
+  for spot in 0..@size() {
+    invariant edges == edges_of_first(spot)
+
+    edges.extend(edges_round(spot))
+  }
+
+  edges
+}
+
+pub fn edges_round(spot: Int) -> [Edge; 4] {
+  [
+    Edge { spot, side: :top },
+    Edge { spot, side: :right },
+    Edge { spot, side: :bottom },
+    Edge { spot, side: :left },
+  ]
+}
+
+pub spec fn edges_of_first(spots: Int) -> [Edge] {
+  claim every edge: Edge {
+    result.count_of(edge) == if 0 <= edge.spot < spots { 1 } else { 0 }
+  }
+
+  claim every edge in result { 0 <= edge.spot < spots }
+
+  if spots <= 0 { [] } else { edges_of_first(spots - 1) + edges_round(spots - 1) }
 }
 
 // Two edges meet at a seam, and it's named by the one on the left or above.

@@ -34,6 +34,14 @@ pub fn slid_layout(layout: Layout, pins: [Pin], step: Int) -> Layout {
 
   var slid = copy layout
   for done in 0..pins.size {
+    invariant every at in 0..pins.size {
+      if (if step > 0 { at >= pins.size - done } else { at < done }) {
+        pins[at] == :loose or slid.pieces[at + step] == layout.pieces[at]
+      } else {
+        slid.pieces[at] == layout.pieces[at]
+      }
+    }
+
     spot = if step > 0 { pins.size - 1 - done } else { done }
     if pins[spot] != :loose { slid = slid.after(:swap(spot, spot + step)) }
   }

@@ -1,10 +1,13 @@
 // The counts that every solution of a puzzle has in common. They all have as many seams that make
 // each creature, and as many that make nothing. So they leave the same halves spare, too.
-import ./animals { Half }
+import ./animals { Animal, Creature, Half, Part }
+import ./census { count_of }
 import ./layout { Layout }
 import ./puzzle { Puzzle }
-import ./shape { Edge, Shape }
+import ./shape { Edge, Shape, edges_of_first, edges_round, seams_have_one_name }
 import ./tiles { TileSet }
+
+part proofs/tallies
 
 // Something to count: what the seam at `edge` makes, or else whether the half there is spare.
 // `other` is the edge that faces it, which is itself on the rim, since no half joins its own kind.
@@ -13,7 +16,8 @@ pub data Check { edge: Edge, other: Edge, is_of_seam: Bool }
 // The counts are numbered, so that a search can keep them in a list.
 pub const tally_count = 49
 
-// Which count this adds to, given the two halves that meet there. A half that's joined adds to none.
+// Which count this adds to, given the two halves that meet there. A half that's joined adds to
+// none.
 pub fn tally_of(is_of_seam: Bool, half: Half, other: Half) -> Int? {
   if half.part == other.part {
     if is_of_seam { 36 } else { 37 + 2 * Int(half.animal) + Int(half.part) }
@@ -31,7 +35,8 @@ pub fn tally_at(set: TileSet, layout: Layout, check: Check) -> Int? {
 }
 
 pub fn checks_of(shape: Shape) -> List<Check> {
-  shape.seams().map(edge => check_at(shape, edge, true)) + shape.edges().map(edge => check_at(shape, edge, false))
+  shape.seams().map(edge => check_at(shape, edge, true))
+    + shape.edges().map(edge => check_at(shape, edge, false))
 }
 
 fn check_at(shape: Shape, edge: Edge, is_of_seam: Bool) -> Check {
@@ -39,10 +44,46 @@ fn check_at(shape: Shape, edge: Edge, is_of_seam: Bool) -> Check {
 }
 
 pub fn tallies_of(puzzle: Puzzle) -> List<Int> {
+  claim result.size == tally_count
+  claim every tally in 0..tally_count {
+    result[tally] == count_in(checks_of(puzzle.set.shape), puzzle.set, puzzle.solution, tally)
+  }
+
   var tallies = List.filled(tally_count, 0)
   for check in checks_of(puzzle.set.shape) {
     if tally_at(puzzle.set, puzzle.solution, check) is some(tally) { tallies[tally] += 1 }
   }
 
   tallies
+}
+
+pub spec fn count_in(checks: [Check], set: TileSet, layout: Layout, tally: Int) -> Int {
+  checks.count(check => tally_at(set, layout, check) == tally)
+}
+
+pub proof fn solutions_tally_alike(puzzle: Puzzle, goal: Layout, checks: [Check]) {
+  require puzzle.is_solved_by(goal) and is_permutation(checks, checks_of(puzzle.set.shape))
+  claim every tally in 0..tally_count {
+    count_in(checks, puzzle.set, goal, tally)
+      == count_in(checks_of(puzzle.set.shape), puzzle.set, puzzle.solution, tally)
+  }
+
+  prove every tally in 0..tally_count {
+    count_in(checks, puzzle.set, goal, tally)
+      == count_in(checks_of(puzzle.set.shape), puzzle.set, puzzle.solution, tally)
+  } by {
+    permutation_counts(
+      checks,
+      checks_of(puzzle.set.shape),
+      check => tally_at(puzzle.set, goal, check) == tally,
+    )
+    tally_from_outcomes(puzzle.set, goal, tally)
+    tally_from_outcomes(puzzle.set, puzzle.solution, tally)
+    same_outcomes(puzzle, goal)
+    spec ours = outcomes(puzzle.set, goal)
+    spec theirs = outcomes(puzzle.set, puzzle.solution)
+    permutation_counts(ours, theirs, made => seam_tally(made) == tally)
+    permutation_counts(ours, theirs, made => uses(made, tally))
+    same_halves(puzzle.set, goal, puzzle.solution, tally)
+  }
 }

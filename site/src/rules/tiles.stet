@@ -49,6 +49,7 @@ pub fn TileSet.creature_at(self, layout: Layout, edge: Edge) -> Creature? {
 pub fn TileSet.creatures(self, layout: Layout) -> List<Creature> {
   require @fits(layout)
   claim result.size <= @shape.seams().size
+  claim result.size == @shape.seams().count(seam => @creature_at(layout, seam) is not none)
   claim every kind: Creature {
     result.count(made => made == kind)
       == @shape.seams().count(seam => @creature_at(layout, seam) == kind)

@@ -7,6 +7,7 @@ import ./parade { NextButton, parade_delay }
 
 pub view Controls() {
   <p class="advice" role="status">{advice()}</p>
+
   // The marks are only a picture, and their places would make the advice too long for a phone.
   <p class="marked sr-only" role="status">
     if play.hint is some(:unpin(spots, _)) {
@@ -47,7 +48,11 @@ pub view Controls() {
 view SlideButtons() {
   <div class="slides" role="group" aria-label="Slide the pinned tiles">
     for side in [Side.left, Side.top, Side.bottom, Side.right] {
-      <button class="round {side.name}" aria-label="Slide {direction(side)}" on.click={play.slide(side)}>
+      <button
+        class="round {side.name}"
+        aria-label="Slide {direction(side)}"
+        on.click={play.slide(side)}
+      >
         <Icon name={icons.arrow_up}/>
       </button>
     }
@@ -79,7 +84,10 @@ fn advice() -> Text {
   if play.refusal is some(refusal) { return describe_refusal(refusal) }
   if play.picked is not none { return "Now choose the tile to swap it with." }
   if play.hinted_move is some(move) { return describe_hint(move, play.shape) }
-  if play.hint is some(:unpin(spots, is_certain)) { return describe_unpinning(spots.size, is_certain) }
+  if play.hint is some(:unpin(spots, is_certain)) {
+    return describe_unpinning(spots.size, is_certain)
+  }
+
   if play.spotlight is some(creature) {
     return "Showing {creature.head.name} heads and {creature.body.name} bodies."
   }

@@ -12,7 +12,15 @@ pub data Joint { creature: Creature, is_wanted: Bool, partner: Int, seam: Int }
 // now.
 pub data Rim { key drawn_on: Side, side: Side, half: Half, joint: Joint? }
 
-pub data Face { key tile: Int, spot: Int, column: Int, row: Int, turns: Turns, is_pinned: Bool, rims: List<Rim> }
+pub data Face {
+  key tile: Int,
+  spot: Int,
+  column: Int,
+  row: Int,
+  turns: Turns,
+  is_pinned: Bool,
+  rims: List<Rim>,
+}
 
 // These stay in the order of their tiles, so that each keeps its element as it moves.
 pub fn faces_of(game: Game) -> List<Face> {
@@ -31,7 +39,15 @@ pub fn faces_of(game: Game) -> List<Face> {
       }
     })
 
-    Face { tile, spot, column: set.shape.column(spot), row: set.shape.row(spot), turns, is_pinned: game.is_pinned(spot), rims }
+    Face {
+      tile,
+      spot,
+      column: set.shape.column(spot),
+      row: set.shape.row(spot),
+      turns,
+      is_pinned: game.is_pinned(spot),
+      rims,
+    }
   })
 }
 
