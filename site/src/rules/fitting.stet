@@ -130,8 +130,6 @@ fn Trial.fill(edit self, set: TileSet, checks: [Check], next: Size, spot: Int) -
 
   if @may_give_up and @tries_left <= 0 { return :gave_up }
   for tile in 0..@is_used.size {
-    invariant @may_give_up == old @may_give_up and @allowance == old @allowance
-    invariant @is_used == old @is_used and @pieces.with_item_at(spot, none) == old @pieces
     invariant every goal: Layout {
       if (old self).leads_to(goal, set, checks, next) { goal.pieces[spot].tile >= tile }
     }
@@ -150,13 +148,6 @@ fn Trial.fill(edit self, set: TileSet, checks: [Check], next: Size, spot: Int) -
 
       @tries_left -= 1
       @pieces[spot] = Piece { tile, turns }
-      prove every goal: Layout {
-        if (old self).leads_to(goal, set, checks, next)
-            and goal.pieces[spot] == Piece { tile, turns } {
-          @leads_to(goal, set, checks, next)
-        }
-      }
-
       ending = @pass(set, checks, next)
       if ending != :stuck { return ending }
     }

@@ -67,11 +67,7 @@ pub fn Shape.edges(self) -> List<Edge> {
   claim result == edges_of_first(@size())
 
   var edges = List<Edge>()
-  for spot in 0..@size() {
-    invariant edges == edges_of_first(spot)
-
-    edges.extend(edges_round(spot))
-  }
+  for spot in 0..@size() { edges.extend(edges_round(spot)) }
 
   edges
 }

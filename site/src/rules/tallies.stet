@@ -61,6 +61,7 @@ pub spec fn count_in(checks: [Check], set: TileSet, layout: Layout, tally: Int) 
   checks.count(check => tally_at(set, layout, check) == tally)
 }
 
+// This is what lets a search drop a board as soon as one of its tallies is too high.
 pub proof fn solutions_tally_alike(puzzle: Puzzle, goal: Layout, checks: [Check]) {
   require puzzle.is_solved_by(goal) and is_permutation(checks, checks_of(puzzle.set.shape))
   claim every tally in 0..tally_count {
@@ -72,18 +73,9 @@ pub proof fn solutions_tally_alike(puzzle: Puzzle, goal: Layout, checks: [Check]
     count_in(checks, puzzle.set, goal, tally)
       == count_in(checks_of(puzzle.set.shape), puzzle.set, puzzle.solution, tally)
   } by {
-    permutation_counts(
-      checks,
-      checks_of(puzzle.set.shape),
-      check => tally_at(puzzle.set, goal, check) == tally,
-    )
     tally_from_outcomes(puzzle.set, goal, tally)
     tally_from_outcomes(puzzle.set, puzzle.solution, tally)
     same_outcomes(puzzle, goal)
-    spec ours = outcomes(puzzle.set, goal)
-    spec theirs = outcomes(puzzle.set, puzzle.solution)
-    permutation_counts(ours, theirs, made => seam_tally(made) == tally)
-    permutation_counts(ours, theirs, made => uses(made, tally))
     same_halves(puzzle.set, goal, puzzle.solution, tally)
   }
 }

@@ -81,6 +81,7 @@ proof fn same_halves(set: TileSet, one: Layout, other: Layout, tally: Int) {
   claim halves_showing(set, one, set.tiles.size, tally)
     == halves_showing(set, other, set.tiles.size, tally)
 
+  // Each count is a sum over the layout's tiles, and both layouts have every tile once.
   halves_by_tile(set, one, set.tiles.size, tally)
   halves_by_tile(set, other, set.tiles.size, tally)
   each_tile_once(one)
@@ -107,9 +108,7 @@ proof fn halves_by_tile(set: TileSet, layout: Layout, spots: Int, tally: Int) {
   if spots > 0 {
     halves_by_tile(set, layout, spots - 1, tally)
     prove edges_round(spots - 1).count(edge => shows(set, layout, edge, tally))
-        == halves_on_tile(set, layout.pieces[spots - 1].tile, tally) by {
-      cases layout.pieces[spots - 1].turns
-    }
+      == halves_on_tile(set, layout.pieces[spots - 1].tile, tally)
   }
 }
 
