@@ -6,7 +6,7 @@ It's written in Stet, whose pages are experimental, and has been tried only in C
 
     stet run --watch       # serves it at http://127.0.0.1:8080
     stet test              # runs the tests, some of which need Chromium
-    stet test --scripts    # also checks the animations, rings and sound, which needs Python 3.10
+    stet test --scripts    # also checks the animations, rings, sound and hints' waits, which needs Python 3.10
     stet prove             # proves the claims
     stet release           # writes the site to site/dist
 
@@ -56,27 +56,33 @@ These claims are in site/src/rules, progress.stet and app.stet. They hold for ev
 - A seam makes a creature exactly when a head meets a body there, and it's made of those two halves. Every inner seam is counted once, and both of its tiles agree on what it makes.
 - A game is won exactly when each of the 36 kinds of creature is on as many seams as the census wants. That's also exactly when every line of the census is met and there are no strays.
 - A move never loses or doubles a tile, and changes only the spots that it names. A quarter turn carries each half one side clockwise.
-- Until a game is won, any tile can be turned and any two can be swapped, and each such move changes the board. All other moves are refused, and change nothing.
-- A game that isn't won always has a hint. A hint's move is legal, brings the board strictly nearer to the solution that the hints lead to, and disturbs no tile that already matches it. It fetches the right tile to its spot, or turns it the right way round. Asking for a hint never changes to a solution that's further away, or to one that would move a tile which an earlier hint placed and the player has left there.
-- From any layout, following the hints wins in at most two moves a tile.
-- A save records the layout and moves that it's given, and where the hints were leading. It records their count too, and never lowers it for a game that's under way. Any saved layout of a puzzle's tiles can be taken up again, on that puzzle. It has the layout and moves that were recorded, and its hints lead where they did. A save leaves every other board alone, except that a fresh puzzle replaces the last of its size.
+- Until a game is won, any loose tile can be turned and any two can be swapped, and each such move changes the board. All other turns and swaps are refused, and change nothing. So none of them moves a pinned tile, and nor does pinning, unpinning or asking for a hint. A won game has no pins.
+- A slide is made exactly when something is pinned and every pinned tile has a spot to go to. It's one move, and carries each pinned tile one spot with an ordinary pin. It loses, doubles and turns no tile, and pinned neighbors make what they did. Where the loose tiles go is only tested.
+- A game that isn't won always has a hint. If it's a move, it leads to a solution that keeps every pinned tile as it lies. That move is legal, brings the board strictly nearer to the solution that the hints lead to, and disturbs no tile that already matches it. It fetches the right tile to its spot, or turns it the right way round. While that solution keeps the pins, asking for a hint never changes to one that's further away.
+- A hint that takes pins out marks just those that its solution needs out, and never a pin that a hint put in. That they're the fewest is only tested.
+- A hint is certain that pins can't win only if no layout at all keeps them and wins. With six or fewer tiles loose, it either finds such a layout or is certain. Putting that into the advice's words is only tested.
+- From any layout, whatever is pinned, following the hints wins in at most two moves a tile, with at most one hint that takes pins out.
+- A save records the layout, pins and moves that it's given, and where the hints were leading. It records their count too, and never lowers it for a game that's under way. Any saved layout of a puzzle's tiles can be taken up again, on that puzzle. It has the layout and moves that were recorded, and its hints lead where they did. Unless it's won, it has the player's pins, and a hint's pin on each tile that a hint placed and that's still there. A save leaves every other board alone, except that a fresh puzzle replaces the last of its size.
 - A best score comes only from a won game that's saved under that stop, has that game's moves and hints, and never gets worse. The field guide gains just the creatures of a board that's won, and loses none.
-- The page deals a new fresh puzzle only after it has found no unfinished one of that size with moves on it, or the player has said yes to a question. The question's words are only tested. This claim rests on Stet's experimental model of a page.
+- The page deals a new fresh puzzle only after it has found no unfinished one of that size with moves or the player's pins on it, or the player has said yes to a question. The question's words are only tested. This claim rests on Stet's experimental model of a page.
 
 ## What's checked as it runs
 
-The dealer and the search aren't proved. It's proved that nothing of theirs is used until it has passed these checks.
+The dealer and the search for the nearest solution aren't proved. The search that fits a solution round the pins is proved to miss none, but not that what it finds is right. It's proved that nothing from any of them is used until it has passed these checks.
 
 - On every deal, the puzzle has a solution and doesn't start out solved.
-- On every hint, the layout that it leads to is a solution.
+- On every hint, the layout that it leads to is a solution, and keeps the pins that the hint doesn't mark.
 
 ## What's only tested
 
 - That the dealer succeeds, for the twelve stops and for generated seeds.
 - That each stop and seed still deals what it always has. The twelve stops are written out, 1,500 seeds are covered by checksums, and a real save is opened in the page.
 - That the search finds the nearest solution. On boards of up to four tiles, it's compared with trying every layout. On larger ones, it's tested on generated boards that are two moves from a win.
-- Counting hints, Undo, Redo, Start over, and that the page saves the game in hand after each step, under the right puzzle. Generated sessions on the first two stops, in one tab and in two, are compared with a plain model of the rules above.
-- Everything on the screen, including the stars and the figures beside the census. One test works those figures out again from where the heads and bodies are drawn, and another reads each hint back from its marks. Others cover the mouse, touch, keys that are pressed or held, interrupted drags, damaged saves, two tabs and small windows.
+- That a hint marks the fewest pins, and leads to the nearest solution that keeps them. On each stop of up to six tiles, every set of pins on two layouts is compared with a list of all the solutions.
+- Where a slide puts the loose tiles. Every set of pins on every shape of board is slid each way, beside a plain model.
+- That a hint takes under a second, in test/waits.py. Over 6,000 generated boards the slowest took 350 ms, on a desktop, and every hint that took pins out was certain. So the advice that a hint couldn't find a winning board is tested only in the rules and as words, with the search cut short.
+- Counting hints, pinning a hint's tile as it lands, ending a hint, Undo, Redo, Start over, and that the page saves the game in hand after each step, under the right puzzle. Generated sessions on the first two stops, in one tab and in two, are compared with a plain model of the rules above.
+- Everything on the screen, including the stars and the figures beside the census. One test works those figures out again from where the heads and bodies are drawn, and another reads each hint back from its marks. Others cover the mouse, touch, keys that are pressed or held, interrupted drags, damaged and older saves, two tabs, small windows, and every puzzle size on a phone either way up.
 - That creatures open their eyes, blink, stretch and march off, and keep still for someone who asks for less motion. Page tests hold animations still, so test/motion.py measures them on the built site.
 - That a stray's ring is red and dashed and a wanted creature's green, and that a move makes a tone only while the sound is on, in test/senses.py. That each animal's head and body have a detail of their own, such as the goat's horns.
 
@@ -86,7 +92,7 @@ No test looks at the other colors, or at what the sound is like, and nobody has 
 
 | In site/ | |
 |-|-|
-| src/rules | The rules, the dealer and the search, with no vars or views |
+| src/rules | The rules, the dealer and the searches, with no vars or views. guides.stet chooses the solution that hints lead to |
 | src/levels.stet, choices.stet, lore.stet | The stops, the fresh puzzles and the field guide's words |
 | src/play.stet, progress.stet, sound.stet | The game in hand, what's saved, and the noises |
 | src/views, src/art, styles | The page, its SVG drawings and its style sheets |
