@@ -80,7 +80,7 @@ The dealer and the search for the nearest solution aren't proved. The search tha
 - That the search finds the nearest solution. On boards of up to four tiles, it's compared with trying every layout. On larger ones, it's tested on generated boards that are two moves from a win.
 - That a hint marks the fewest pins, and leads to the nearest solution that keeps them. On each stop of up to six tiles, every set of pins on two layouts is compared with a list of all the solutions.
 - Where a slide puts the loose tiles. Every set of pins on every shape of board is slid each way, beside a plain model.
-- That a hint takes under a second, in test/waits.py. Over 6,000 generated boards the slowest took 350 ms, on a desktop, and every hint that took pins out was certain. So the advice that a hint couldn't find a winning board is tested only in the rules and as words, with the search cut short.
+- That a hint takes under a second, in test/waits.py. On some 5,800 generated boards, timed once by hand and not on a phone, the slowest took 350 ms, and every hint that took pins out was certain. So the advice that a hint couldn't find a winning board is tested only in the rules and as words, with the search cut short.
 - Counting hints, pinning a hint's tile as it lands, ending a hint, Undo, Redo, Start over, and that the page saves the game in hand after each step, under the right puzzle. Generated sessions on the first two stops, in one tab and in two, are compared with a plain model of the rules above.
 - Everything on the screen, including the stars and the figures beside the census. One test works those figures out again from where the heads and bodies are drawn, and another reads each hint back from its marks. Others cover the mouse, touch, keys that are pressed or held, interrupted drags, damaged and older saves, two tabs, small windows, and every puzzle size on a phone either way up.
 - That creatures open their eyes, blink, stretch and march off, and keep still for someone who asks for less motion. Page tests hold animations still, so test/motion.py measures them on the built site.
