@@ -10,12 +10,18 @@ It's written in Stet, whose pages are experimental, and has been tried only in C
     stet prove             # proves the claims
     stet release           # writes the site to site/dist
 
+## Questions for the owner
+
+- **Should a code ask before it replaces a puzzle that has work on it?** The ticket says that Open puts the puzzle on the table. But only one fresh puzzle of each size is kept, and the player's moves and pins go only if they say so. So in that one case, Open asks first.
+- **Do leading zeros count toward a seed's nine digits?** They "make no difference", so here they don't, and `sneeze-0482637352` opens `sneeze-482637352`.
+
 ## Playing
 
 - Tap a tile to turn it, or right-click to turn it back. Drag it onto another to swap them, or choose **Swap** and tap the two.
 - Choose **Pin** and tap a tile to pin or unpin it. The four arrow buttons that then show slide all the pinned tiles together.
 - Tap a line of the census to pick out its heads and bodies.
 - **Hint** marks a move, and **Do it** makes it. One hint sees one tile into place, and pins it. A win with no hints earns a star.
+- To pass a fresh puzzle on, copy the code by its title. **Puzzle code**, in **Puzzles**, opens it in any browser.
 - By keyboard, the arrows go from tile to tile, R turns, S picks up and swaps, P pins, Shift with an arrow slides, and H hints. Only the plain arrows, Undo and Redo repeat when held. **How to play** lists the rest.
 
 ## The rules
@@ -42,11 +48,20 @@ It's written in Stet, whose pages are experimental, and has been tried only in C
 - A hint that's showing ends with a slide, a pin changed by hand, Undo, Redo, Start over, a reload or a visit to another puzzle. Asking again counts as another.
 - Hints stay on a game's score through Undo, Start over and a reload, though Undo and Start over take moves off it. After a win, the next game begins with none, so a stop that was won with hints can still earn its star.
 
+### Codes
+
+- A fresh puzzle shows its code with its title: its size, a hyphen and its seed, as in `sneeze-482637352`, in small letters and with no leading zeros. The stops have none.
+- The code that a puzzle shows always opens that same puzzle, with the same census and starting board. It carries none of the sender's play.
+- A seed has one to nine digits, 0 to 9. Capitals, leading zeros and spaces of any kind at either end make no difference.
+- Anything else is refused, and changes no board and nothing that's saved. Puzzles stays open with the text in the box, and says so until the text is edited.
+- If the player has that very puzzle under way, it's taken up where they left it. Otherwise it begins on its starting board, and is a fresh puzzle like any other.
+- So it replaces any other fresh puzzle of its size. If that one is unfinished and has moves or pins on it, **Open** asks first, as **Deal another** does. Saying no changes nothing, and Puzzles stays open with the code in the box.
+
 ### Saves
 
 - Boards, pins, best scores and sightings are kept in the browser. Undo's history isn't. A save from before there were pins opens with pins on just the tiles that hints placed.
 - Two tabs on the same puzzle play one game: each follows the other's moves, pins and hints, and can't undo past them.
-- A save names its puzzle only by its stop or its seed, so what those deal must never change.
+- A save or a code names its puzzle only by its stop or its seed, so what those deal must never change.
 - Saving has limits. A browser that's killed can lose a minute of play, and one of two tabs can lose a step if both save in the same instant. A save with one unreadable value starts the player afresh, though its text is kept under "progress.unread".
 
 ## What's proved
