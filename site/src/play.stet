@@ -3,6 +3,7 @@ import storage
 import extra/undo { History }
 import widgets/dialog
 import ./choices { Choice, Strength }
+import ./codes { seed_limit }
 import ./progress { Progress }
 import ./rules/animals { Creature }
 import ./rules/game { Game, Hint }
@@ -76,7 +77,7 @@ fn lay_out(chosen: Choice, first: Game, hints: Size) {
   clear_marks()
 }
 
-fn deal_fresh(strength: Strength) { open(:fresh(strength, u32(Random.below(1_000_000_000)))) }
+fn deal_fresh(strength: Strength) { open(:fresh(strength, u32(Random.below(seed_limit)))) }
 
 // Undo can't bring the old puzzle back, so this asks first.
 pub action deal_another(strength: Strength) {
