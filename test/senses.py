@@ -1,7 +1,7 @@
 #!/usr/bin/env python3
-"""Checks the colors of the rings round creatures, and when the game makes a sound.
+"""Checks the rings' colors, when the game makes a sound, and that a code can be selected.
 
-Stet's page tests can see neither, so this opens the built site itself.
+Stet's page tests can see none of these, so this opens the built site itself.
 """
 import re
 import sys
@@ -55,10 +55,23 @@ def a_move_makes_a_sound_only_while_the_sound_is_on(page):
     assert page.run("heard") == {"contexts": 1, "tones": 1}
 
 
+def a_click_selects_the_whole_code_in_small_letters(page):
+    page.click(".masthead button")
+    page.click(".fresh .stop")
+    page.wait_for(".page:not(:has(dialog)) .puzzle-code")
+    box = page.run('document.querySelector(".puzzle-code").getBoundingClientRect().toJSON()')
+    for kind in ["mousePressed", "mouseReleased"]:
+        page.send("Input.dispatchMouseEvent", type=kind, button="left", clickCount=1,
+                  x=box["x"] + 10, y=box["y"] + box["height"] / 2)
+    selected = page.run("getSelection().toString()")
+    assert re.fullmatch(r"sniffle-\d{1,9}", selected), repr(selected)
+
+
 with built_page() as page:
     for check in [
         a_stray_has_a_dashed_red_ring_and_a_wanted_creature_a_green_one,
         a_move_makes_a_sound_only_while_the_sound_is_on,
+        a_click_selects_the_whole_code_in_small_letters,
     ]:
         page.open(1280, 800, "reduce")
         check(page)

@@ -59,6 +59,23 @@ test "on a phone, either way up, the board, the advice and the buttons stay in v
   }
 }
 
+test "on a phone, either way up, the longest code is all in view, and so is the play area" {
+  set_time_limit(120s)
+  tab = open_at(:fresh(:hurricane, 999_999_999))
+  tab.set_reduced_motion(true)
+  tab.click("Pin")
+  for (width, height) in [(360, 800), (390, 800), (800, 370)] {
+    tab.resize(width, height)
+    expect tab.is_visible("hurricane-999999999")
+    code = tab.bounding_box(css(".puzzle-code"))
+    expect code.x >= 0.0 and code.x + code.width <= F64(width)
+    expect code.y >= 0.0 and code.y + code.height <= F64(height)
+    expect not tab.overflows_horizontally(css(".notebook hgroup"))
+    expect not code.overlaps(tab.bounding_box(css(".notebook h2")))
+    check_play_area(tab, width, height)
+  }
+}
+
 test "choosing Pin moves neither the board nor the other buttons, and its own are in view" {
   set_time_limit(120s)
   tab = open_at(:stop(:hall))

@@ -47,6 +47,8 @@ pub fn saved_progress(tab: BrowserTab) -> Progress {
   json.try_decode<Progress>(tab.stored(:local, "progress") else "") else Progress {}
 }
 
+pub fn shown_code(tab: BrowserTab) -> Text? { tab.texts(css(".puzzle-code")).first() }
+
 pub fn advice(tab: BrowserTab) -> Text { tab.texts(css(".advice"))[0] }
 
 pub fn pin(tab: BrowserTab, numbers: [Int]) {

@@ -12,6 +12,16 @@
 .notebook h2 { font-size: 1.5rem; color: var(--ink) }
 .story { font-size: 0.92rem; line-height: 1.4; color: var(--soft-ink) }
 
+/* One tap selects the whole code, where a double click would stop at its hyphen. */
+.notebook .puzzle-code {
+  justify-self: start;
+  font: 600 0.9rem/1.4 ui-monospace, monospace;
+  color: var(--ink);
+  white-space: nowrap;
+  user-select: all;
+  -webkit-user-select: all;
+}
+
 .eyebrow, .census h3 {
   font: 700 0.75rem/1.4 var(--font-sans);
   letter-spacing: 0.09em;

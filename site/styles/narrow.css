@@ -51,6 +51,12 @@
   .entry b { font-size: 0.85rem }
 }
 
+/* A phone has no line to spare, either way up, so a puzzle's code takes the place of "Fresh puzzle". */
+@media (max-width: 56rem) and (orientation: portrait), (max-width: 40rem), (max-height: 32rem) {
+  .eyebrow:has(~ .puzzle-code) { display: none }
+  .notebook .puzzle-code { font-size: 0.82rem; line-height: 1.25 }
+}
+
 /* These buttons keep their words for screen readers. Those below the board run out of room first. */
 @media (max-width: 72rem) {
   .controls .label { position: absolute; width: 1px; height: 1px; overflow: hidden; clip-path: inset(50%) }

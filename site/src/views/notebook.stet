@@ -1,4 +1,5 @@
 // The page beside the board, with the puzzle's story and its census.
+import /site/src/codes { code_of }
 import /site/src/levels { Level, story }
 import /site/src/play
 import ./census { CensusList }
@@ -15,6 +16,7 @@ pub view Notebook() {
         :fresh(strength, _) => {
           <p class="eyebrow">"Fresh puzzle"</p>
           <h2>{strength.title}</h2>
+          if code_of(play.choice) is some(code) { <p class="puzzle-code" translate="no">{code}</p> }
           <p class="story">
             "Somebody has been at the pepper again. "
             <button class="plain text-link" on.click={play.deal_another(strength)}>
