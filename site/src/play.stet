@@ -97,6 +97,23 @@ pub action deal_another(strength: Strength) {
   deal_fresh(strength)
 }
 
+// A code's puzzle replaces any other of its size, so this asks too. Returns whether it was opened.
+pub fn open_from_code(chosen: Choice) -> Bool {
+  if @progress.would_lose_work(chosen) {
+    is_sure = await dialog.confirm(
+      "Give up the puzzle that's under way?",
+      detail: "You've begun another of this size. This code replaces it, and its moves and pins will be lost.",
+      accept: "Give it up",
+      decline: "Keep playing",
+      is_destructive: true,
+    )
+    if not is_sure { return false }
+  }
+
+  open(chosen)
+  true
+}
+
 // After the last stop, and after any fresh puzzle, comes a fresh one.
 pub fn go_on() {
   match @choice {

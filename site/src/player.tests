@@ -43,6 +43,12 @@ pub fn choose(tab: BrowserTab, title: Str) {
   tab.click(css(".stop", showing: title))
 }
 
+pub fn open_code(tab: BrowserTab, code: Str) {
+  tab.click("Puzzles")
+  tab.type("Puzzle code", code)
+  tab.click("Open")
+}
+
 pub fn saved_progress(tab: BrowserTab) -> Progress {
   json.try_decode<Progress>(tab.stored(:local, "progress") else "") else Progress {}
 }

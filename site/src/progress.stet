@@ -181,12 +181,17 @@ pub fn Progress.has_work_on(self, strength: Strength) -> Bool {
     mark.is_fresh(strength) and not mark.is_won and (mark.moves > 0 or not mark.pinned.is_empty())
   }
 
+  @bookmarks.any(mark => share_a_place(mark.choice, :fresh(strength, 0)) and mark.has_work())
+}
+
+// Whether saving this puzzle would replace another that has moves or pins on it, and isn't yet won.
+pub fn Progress.would_lose_work(self, choice: Choice) -> Bool {
   @bookmarks.any(mark => {
-    share_a_place(mark.choice, :fresh(strength, 0))
-      and not mark.is_won
-      and (mark.moves > 0 or not mark.pinned.is_empty())
+    mark.choice != choice and share_a_place(mark.choice, choice) and mark.has_work()
   })
 }
+
+fn Bookmark.has_work(self) -> Bool { not @is_won and (@moves > 0 or not @pinned.is_empty()) }
 
 spec fn Bookmark.is_fresh(self, strength: Strength) -> Bool {
   @choice is :fresh(its_strength, _) and its_strength == strength

@@ -47,6 +47,11 @@ dialog.panel {
 .stop .star { margin-inline-start: auto }
 .star svg { width: 1.5rem; height: 1.5rem; fill: #ffc93c }
 
+.code-box { display: grid; grid-template-columns: minmax(0, 18rem) auto; justify-content: start; gap: 0.4rem 0.6rem; margin-top: 1.2rem }
+.code-box input { min-height: 2.6rem; font-family: ui-monospace, monospace }
+.code-box button { align-self: end }
+.code-box p { grid-column: 1 / -1; scroll-margin-bottom: 1rem; font-size: 0.9rem; color: var(--dark-red) }
+
 .guide {
   display: grid;
   grid-template-columns: repeat(auto-fill, minmax(8.4rem, 1fr));

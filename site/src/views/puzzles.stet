@@ -4,6 +4,7 @@ import /site/src/art/figures { Portrait }
 import /site/src/choices { Strength }
 import /site/src/levels { Level }
 import /site/src/play
+import ./code_box { CodeBox }
 import ./panel { Panel }
 import ./parade { describe_score }
 
@@ -39,6 +40,7 @@ pub view Puzzles(on.close) {
         </li>
       }
     </ul>
+    <CodeBox on.open={on.close()}/>
   </Panel>
 }
 

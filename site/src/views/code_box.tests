@@ -1,0 +1,219 @@
+import json
+import test_tabs { BrowserTab, css, open_tab, role }
+import /site/src/choices { Choice }
+import /site/src/player {
+  choose, follow_hints, is_at_start, open_at, open_code, pin, pins_on, saved_progress, score_so_far,
+  shown_code, spot, tile_label,
+}
+
+with test_tabs
+
+const refusal = "That isn't a puzzle code. They look like sneeze-482637352."
+
+fn wishes(tab: BrowserTab) -> List<Text> { tab.texts(css(".entry b")) }
+
+fn tiles(tab: BrowserTab) -> List<Text> {
+  List.filled_by(tab.count(css(".tile")), number => tile_label(tab, number))
+}
+
+test "a code closes Puzzles and puts its puzzle on the table, where a reload leaves it" {
+  tab = open_tab("/")
+  open_code(tab, "sneeze-482637352")
+  expect tab.count(role(:dialog)) == 0
+  for _ in 0..2 {
+    expect tab.texts(css("h2")) == ["A Sneeze"] and shown_code(tab) == "sneeze-482637352"
+    expect wishes(tab) == [
+      "3 owl-headed pigs",
+      "1 pig-headed frog",
+      "1 goat-headed fish",
+      "No owl-headed frogs",
+      "Nobody else",
+    ]
+    expect tab.is_visible("1 of 5 found") and tab.is_visible("6 strays")
+    tab.reload()
+  }
+}
+
+test "Enter opens an untidy code, whose win fills the field guide, and then it starts afresh" {
+  tab = open_tab("/")
+  tab.click("Puzzles")
+  tab.type("Puzzle code", "  SNIFFLE-007 ")
+  tab.press_in("Puzzle code", "enter")
+  expect tab.count(role(:dialog)) == 0 and shown_code(tab) == "sniffle-7"
+  expect wishes(tab)[..2] == ["2 fish-headed goats", "1 cat-headed fish"]
+  start = tiles(tab)
+
+  for number in [0, 1] { tab.press_in(spot(number), "s") }
+  expect tab.is_visible("The census is complete.") and score_so_far(tab) == (1, 0)
+  tab.click("Field guide")
+  expect tab.texts(css(".guide li:not(.unseen) small")).sorted()
+    == ["cat-headed fish", "fish-headed goat"]
+  tab.click("Close")
+
+  open_code(tab, "sniffle-7")
+  expect tiles(tab) == start and tab.is_visible("1 of 3 found") and score_so_far(tab) == (0, 0)
+}
+
+test "the largest seed opens" {
+  tab = open_tab("/")
+  open_code(tab, "hurricane-999999999")
+  expect shown_code(tab) == "hurricane-999999999"
+  expect wishes(tab)[..3] == ["3 pig-headed owls", "3 ordinary frogs", "2 owl-headed goats"]
+}
+
+test "the code of a puzzle that's under way takes it up where it was left, with no question" {
+  tab = open_tab("/")
+  open_code(tab, "sniffle-0")
+  start = tiles(tab)
+  tab.press_in(spot(0), "r")
+  pin(tab, [3])
+  left = tiles(tab)
+  if each(true, false) {
+    choose(tab, "The Bakery")
+    expect shown_code(tab) is none
+  }
+
+  open_code(tab, "sniffle-0")
+  expect tab.count(css("dialog")) == 0
+  expect tiles(tab) == left and left[0] != start[0]
+  expect pins_on(tab) == [3] and score_so_far(tab) == (1, 0)
+}
+
+test "anything else is refused until it's edited, and changes nothing" {
+  tab = open_tab("/")
+  tab.click("Puzzles")
+  for typed in [
+    "", "sneeze", "sneeze-", "sneeze 12", "sneeze--12", "sneeze-+12", "sneeze-1.5", "sneeze-1_000",
+    "sneeze-12x", "sneeze-1000000000", "cough-12", "12",
+  ] {
+    if not typed.is_empty() { tab.type("Puzzle code", typed) }
+    expect tab.count(role(:alert)) == 0 and not tab.is_visible(refusal)
+    tab.click("Open")
+    expect tab.texts(role(:alert)) == [refusal] and tab.is_visible(refusal)
+    expect tab.value("Puzzle code") == typed
+    expect tab.attribute("Puzzle code", "aria-invalid") == "true"
+  }
+
+  tab.click("Close")
+  expect tab.texts(css("h2")) == ["The Garden Gate"] and is_at_start(tab)
+  expect tab.stored_keys(:local).is_empty()
+}
+
+test "neither a refusal nor the keys that are typed in the box touch a game that's under way" {
+  tab = open_at(:fresh(:sneeze, 5))
+  tab.press_in(spot(0), "r")
+  tab.click("Hint")
+  (left, saved) = (tiles(tab), saved_progress(tab))
+  tab.click("Puzzles")
+  for key in ["h", "r", "s", "p", "shift+left", "ctrl+z", "enter"] {
+    tab.press_in("Puzzle code", key)
+  }
+
+  expect tab.is_visible(refusal)
+  tab.click("Close")
+  expect tiles(tab) == left and saved_progress(tab) == saved
+  expect tab.is_enabled("Undo") and tab.is_enabled("Do it")
+}
+
+test "a code carries the puzzle to another browser, and none of the sender's play" {
+  sender = open_tab("/")
+  choose(sender, "A Hurricane")
+  (code, census, start) = (shown_code(sender) else "", wishes(sender), tiles(sender))
+  sender.press_in(spot(0), "r")
+  expect shown_code(sender) == code and tiles(sender) != start
+
+  friend = open_tab("/", browser: "friend")
+  open_code(friend, code)
+  expect wishes(friend) == census and tiles(friend) == start and score_so_far(friend) == (0, 0)
+}
+
+test "a code asks before it replaces a puzzle of its size that has moves or pins on it" {
+  tab = open_at(:fresh(:sneeze, 5))
+  tab.press_in(spot(0), each("r", "p"))
+  if each(true, false) { choose(tab, "The Bakery") }
+  (left, saved) = (tiles(tab), saved_progress(tab))
+  open_code(tab, "sneeze-6")
+  expect tab.is_visible("Give up the puzzle that's under way?")
+  tab.click("Keep playing")
+  expect tab.value("Puzzle code") == "sneeze-6" and not tab.is_visible(refusal)
+  expect saved_progress(tab) == saved
+
+  tab.click("Close")
+  expect tiles(tab) == left
+  open_code(tab, "sneeze-6")
+  tab.click("Give it up")
+  expect tab.count(css("dialog")) == 0 and shown_code(tab) == "sneeze-6"
+  expect score_so_far(tab) == (0, 0) and saved_progress(tab).bookmark(:fresh(:sneeze, 5)) is none
+}
+
+test "neither Escape nor one Enter too many gives the puzzle up" {
+  tab = open_at(:fresh(:sneeze, 5))
+  tab.press_in(spot(0), "r")
+  saved = saved_progress(tab)
+  tab.click("Puzzles")
+  tab.type("Puzzle code", "sneeze-6")
+  tab.press_in("Puzzle code", "enter")
+  expect tab.is_visible("Give it up")
+  tab.press(each("escape", "enter"))
+  expect not tab.is_visible("Give it up") and tab.is_focused("Puzzle code")
+  expect saved_progress(tab) == saved
+}
+
+test "a code asks about work that there was no room to save" {
+  tab = open_at(:fresh(:sneeze, 5))
+  tab.set_storage_full(true)
+  tab.press_in(spot(0), "r")
+  open_code(tab, "sneeze-6")
+  tab.click("Give it up")
+  expect shown_code(tab) == "sneeze-6"
+}
+
+test "a code doesn't ask about a puzzle that's untouched, won or of another size" {
+  tab = open_at(:fresh(:sneeze, 5))
+  tab.press_in(spot(0), "r")
+  worked_on = saved_progress(tab).bookmarks[0]
+  for code in ["sniffle-5", "sniffle-6", "sniffle-7"] {
+    open_code(tab, code)
+    expect tab.count(css("dialog")) == 0 and shown_code(tab) == code
+    if code == "sniffle-6" { follow_hints(tab) }
+  }
+
+  expect saved_progress(tab).bookmarks.has(worked_on)
+}
+
+test "a code asks about work that another tab did while it was being typed" {
+  first = open_at(:fresh(:sneeze, 5))
+  second = open_tab("/")
+  second.click("Puzzles")
+  second.type("Puzzle code", "sneeze-6")
+  first.press_in(spot(0), "r")
+  second.click("Open")
+  expect shown_code(first) == "sneeze-5"
+  second.click("Give it up")
+  expect shown_code(first) == "sneeze-6" and tiles(first) == tiles(second)
+}
+
+test "a code in a tab that missed another's save doesn't erase that work" {
+  other = open_tab("/", browser: "other")
+  open_code(other, "sneeze-5")
+  other.press_in(spot(0), "r")
+  theirs = saved_progress(other)
+  tab = open_tab("/")
+  tab.store(:local, "progress", json.encode(theirs), is_heard: false)
+  open_code(tab, "sneeze-6")
+  expect saved_progress(tab).bookmarks == theirs.bookmarks and shown_code(tab) == "sneeze-5"
+}
+
+test "on a phone, either way up, the box and its refusal are in view together" {
+  set_time_limit(120s)
+  tab = open_tab("/")
+  tab.set_reduced_motion(true)
+  (width, height) = each((390, 800), (800, 370))
+  tab.resize(width, height)
+  open_code(tab, "cough-12")
+  panel = tab.bounding_box(css(".panel"))
+  expect not tab.overflows_horizontally(css(".panel"))
+  for box in tab.bounding_boxes(css(".code-box > *")) {
+    expect box.y >= panel.y and box.y + box.height <= panel.y + panel.height
+  }
+}
