@@ -94,6 +94,7 @@ dialog.panel {
 .lessons li { display: grid; justify-items: center; gap: 0.2rem; margin: 0; text-align: center }
 .lessons svg { height: 10rem }
 .notes li { margin: 0 }
-.lessons p, .notes p { font-size: 0.9rem; line-height: 1.35; color: var(--soft-ink) }
+.note { margin-top: 0.8rem }
+.lessons p, .notes p, .note { font-size: 0.9rem; line-height: 1.35; color: var(--soft-ink) }
 .key-lists { font-size: 0.9rem }
 .key-lists dl { margin: 0 }

@@ -57,6 +57,10 @@ pub view Help(on.close) {
         </p>
       </li>
     </ul>
+    <h3 class="eyebrow">"Passing a puzzle on"</h3>
+    <p class="note">
+      "Each fresh puzzle shows a code by its title, which anyone can enter in Puzzles to open the same puzzle."
+    </p>
     <h3 class="eyebrow">"Keys"</h3>
     <div class="key-lists">
       <shortcuts.Sheet commands={keys.tile_keys()}/>

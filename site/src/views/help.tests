@@ -10,6 +10,7 @@ test "the help gives the rules and the keys, and Escape closes it" with test_tab
     == ["Pin what's settled", "Slide them together", "Hints keep your pins"]
   expect tab.has_text(role(:dialog), "Pin, or unpin")
     and tab.has_text(role(:dialog), "Slide the pins up")
+  expect tab.has_text(role(:dialog), "Each fresh puzzle shows a code")
   tab.press("escape")
   expect tab.count(role(:dialog)) == 0
 }
