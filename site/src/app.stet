@@ -2,6 +2,7 @@ import icons { Icon }
 import widgets/dialog
 import widgets/shortcuts { Listener }
 import ./art/village { Village }
+import ./codes { read_code }
 import ./play
 import ./progress { Progress }
 import ./sound
@@ -23,6 +24,12 @@ claim before play.deal_fresh(strength) {
 
 // So that nothing else can make up a seed, and deal without that.
 claim never uses Random.below except [play.deal_fresh]
+
+// A code opens only the puzzle that it names, and replaces work only if the player says so.
+claim before play.accept_code(chosen) {
+  read_code returned some(chosen)
+    and (Progress.would_lose_work(_, chosen) returned false or dialog.confirm returned true)
+}
 
 type Panel = puzzles | guide | help
 

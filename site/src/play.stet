@@ -3,7 +3,7 @@ import storage
 import extra/undo { History }
 import widgets/dialog
 import ./choices { Choice, Strength }
-import ./codes { seed_limit }
+import ./codes { read_code, seed_limit }
 import ./progress { Progress }
 import ./rules/animals { Creature }
 import ./rules/game { Game, Hint }
@@ -97,8 +97,15 @@ pub action deal_another(strength: Strength) {
   deal_fresh(strength)
 }
 
-// A code's puzzle replaces any other of its size, so this asks too. Returns whether it was opened.
-pub fn open_from_code(chosen: Choice) -> Bool {
+pub type CodeOutcome = opened | refused | declined
+
+// A code's puzzle replaces any other of its size, so this asks too.
+pub fn open_code(typed: Str) -> CodeOutcome {
+  // Until it accepts the code, it opens no puzzle and saves nothing.
+  claim never uses open except [accept_code]
+  claim never uses Storage.set except [accept_code]
+
+  chosen = read_code(typed) else return :refused
   if @progress.would_lose_work(chosen) {
     is_sure = await dialog.confirm(
       "Give up the puzzle that's under way?",
@@ -107,12 +114,15 @@ pub fn open_from_code(chosen: Choice) -> Bool {
       decline: "Keep playing",
       is_destructive: true,
     )
-    if not is_sure { return false }
+    if not is_sure { return :declined }
   }
 
-  open(chosen)
-  true
+  accept_code(chosen)
+  :opened
 }
+
+// This has a name of its own so that app.stet can claim when it's called.
+fn accept_code(chosen: Choice) { open(chosen) }
 
 // After the last stop, and after any fresh puzzle, comes a fresh one.
 pub fn go_on() {

@@ -186,6 +186,14 @@ pub fn Progress.has_work_on(self, strength: Strength) -> Bool {
 
 // Whether saving this puzzle would replace another that has moves or pins on it, and isn't yet won.
 pub fn Progress.would_lose_work(self, choice: Choice) -> Bool {
+  claim result == any mark in @bookmarks {
+    choice is :fresh(strength, _)
+      and mark.is_fresh(strength)
+      and mark.choice != choice
+      and not mark.is_won
+      and (mark.moves > 0 or not mark.pinned.is_empty())
+  }
+
   @bookmarks.any(mark => {
     mark.choice != choice and share_a_place(mark.choice, choice) and mark.has_work()
   })

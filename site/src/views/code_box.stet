@@ -1,5 +1,4 @@
 // The box in Puzzles that opens a fresh puzzle by its code.
-import /site/src/codes { read_code }
 import /site/src/play
 
 pub view CodeBox(on.open) {
@@ -9,14 +8,16 @@ pub view CodeBox(on.open) {
   action submit() {
     skip if running
 
-    if read_code(@typed) is some(chosen) {
-      if await play.open_from_code(chosen) { await on.open() }
-    } else {
-      @is_refused = true
+    match await play.open_code(@typed) {
+      :opened => await on.open()
+      :declined => {}
+      :refused => {
+        @is_refused = true
 
-      // The box is at the foot of a list that scrolls, where the words could appear out of sight.
-      await next_draw()
-      Window.scroll_into_view("code-refusal")
+        // The box is at the foot of a list that scrolls, where the words could appear out of sight.
+        await next_draw()
+        Window.scroll_into_view("code-refusal")
+      }
     }
   }
 

@@ -1,6 +1,5 @@
 import json
 import test_tabs { BrowserTab, css, open_tab, role }
-import /site/src/choices { Choice }
 import /site/src/player {
   choose, follow_hints, is_at_start, open_at, open_code, pin, pins_on, saved_progress, score_so_far,
   shown_code, spot, tile_label,
