@@ -6,7 +6,7 @@ It's written in Stet, whose pages are experimental, and has been tried only in C
 
     stet run --watch       # serves it at http://127.0.0.1:8080
     stet test              # runs the tests, some of which need Chromium
-    stet test --scripts    # also checks the animations, rings, sound and hints' waits, which needs Python 3.10
+    stet test --scripts    # also checks the animations, rings, sound, selecting a code and hints' waits, which needs Python 3.10
     stet prove             # proves the claims
     stet release           # writes the site to site/dist
 
@@ -50,7 +50,7 @@ It's written in Stet, whose pages are experimental, and has been tried only in C
 
 ### Codes
 
-- A fresh puzzle shows its code with its title: its size, a hyphen and its seed, as in `sneeze-482637352`, in small letters and with no leading zeros. The stops have none.
+- A fresh puzzle shows its code with its title: its size, a hyphen and its seed, as in `sneeze-482637352`, in small letters and with no leading zeros. The stops have none. On a phone, it takes the place of the words "Fresh puzzle".
 - The code that a puzzle shows always opens that same puzzle, with the same census and starting board. It carries none of the sender's play.
 - A seed has one to nine digits, 0 to 9. Capitals, leading zeros and spaces of any kind at either end make no difference.
 - Anything else is refused, and changes no board and nothing that's saved. Puzzles stays open with the text in the box, and says so until the text is edited.
@@ -66,7 +66,7 @@ It's written in Stet, whose pages are experimental, and has been tried only in C
 
 ## What's proved
 
-These claims are in site/src/rules, progress.stet and app.stet. They hold for every board, on calls that return. Only the last covers the page's handlers, and none covers what's drawn.
+These claims are in site/src/rules, codes.stet, progress.stet, play.stet and app.stet. They hold for every board, on calls that return. Only the last two cover the page's handlers, and they rest on Stet's experimental model of a page. None covers what's drawn.
 
 - A seam makes a creature exactly when a head meets a body there, and it's made of those two halves. Every inner seam is counted once, and both of its tiles agree on what it makes.
 - A game is won exactly when each of the 36 kinds of creature is on as many seams as the census wants. That's also exactly when every line of the census is met and there are no strays.
@@ -79,7 +79,9 @@ These claims are in site/src/rules, progress.stet and app.stet. They hold for ev
 - From any layout, whatever is pinned, following the hints wins in at most two moves a tile, with at most one hint that takes pins out.
 - A save records the layout, pins and moves that it's given, and where the hints were leading. It records their count too, and never lowers it for a game that's under way. Any saved layout of a puzzle's tiles can be taken up again, on that puzzle. It has the layout and moves that were recorded, and its hints lead where they did. Unless it's won, it has the player's pins, and a hint's pin on each tile that a hint placed and that's still there. A save leaves every other board alone, except that a fresh puzzle replaces the last of its size.
 - A best score comes only from a won game that's saved under that stop, has that game's moves and hints, and never gets worse. The field guide gains just the creatures of a board that's won, and loses none.
-- The page deals a new fresh puzzle only after it has found no unfinished one of that size with moves or the player's pins on it, or the player has said yes to a question. The question's words are only tested. This claim rests on Stet's experimental model of a page.
+- Every fresh puzzle with a seed of up to nine digits has a code, and reading that code gives back the same size and seed, which are all that a puzzle is dealt from. A stop has none. Nothing is read as a code but a size, a hyphen and the digits of such a seed, apart from capitals and spaces at the ends. That untidy codes are accepted is only tested.
+- The page deals a new fresh puzzle only after it has found no unfinished one of that size with moves or the player's pins on it, or the player has said yes to a question. The question's words are only tested.
+- Opening a code opens no puzzle and saves nothing unless the code could be read, and then opens only the puzzle that it names. It does so only after it has found no other unfinished puzzle of that size with moves or the player's pins on it, or the player has said yes to a question.
 
 ## What's checked as it runs
 
@@ -97,9 +99,10 @@ The dealer and the search for the nearest solution aren't proved. The search tha
 - Where a slide puts the loose tiles. Every set of pins on every shape of board is slid each way, beside a plain model.
 - That a hint takes under a second, in test/waits.py. On some 5,800 generated boards, timed once by hand and not on a phone, the slowest took 350 ms, and every hint that took pins out was certain. So the advice that a hint couldn't find a winning board is tested only in the rules and as words, with the search cut short.
 - Counting hints, pinning a hint's tile as it lands, ending a hint, Undo, Redo, Start over, and that the page saves the game in hand after each step, under the right puzzle. Generated sessions on the first two stops, in one tab and in two, are compared with a plain model of the rules above.
+- That the code on the screen is that of the puzzle on the table, that a new deal's seed fits in a code, and that the box passes its text on and shows the refusal. That a code takes up a puzzle that's under way, begins any other afresh, and gives the same tiles in another browser. The refusal is marked as an alert, but no screen reader has been tried.
 - Everything on the screen, including the stars and the figures beside the census. One test works those figures out again from where the heads and bodies are drawn, and another reads each hint back from its marks. Others cover the mouse, touch, keys that are pressed or held, interrupted drags, damaged and older saves, two tabs, small windows, and every puzzle size on a phone either way up.
 - That creatures open their eyes, blink, stretch and march off, and keep still for someone who asks for less motion. Page tests hold animations still, so test/motion.py measures them on the built site.
-- That a stray's ring is red and dashed and a wanted creature's green, and that a move makes a tone only while the sound is on, in test/senses.py. That each animal's head and body have a detail of their own, such as the goat's horns.
+- That a stray's ring is red and dashed and a wanted creature's green, that a move makes a tone only while the sound is on, and that one click selects a whole code, in test/senses.py. That each animal's head and body have a detail of their own, such as the goat's horns.
 
 No test looks at the other colors, or at what the sound is like, and nobody has listened to it.
 
@@ -108,7 +111,7 @@ No test looks at the other colors, or at what the sound is like, and nobody has 
 | In site/ | |
 |-|-|
 | src/rules | The rules, the dealer and the searches, with no vars or views. guides.stet chooses the solution that hints lead to |
-| src/levels.stet, choices.stet, lore.stet | The stops, the fresh puzzles and the field guide's words |
+| src/levels.stet, choices.stet, codes.stet, lore.stet | The stops, the fresh puzzles, their codes and the field guide's words |
 | src/play.stet, progress.stet, sound.stet | The game in hand, what's saved, and the noises |
 | src/views, src/art, styles | The page, its SVG drawings and its style sheets |
 
