@@ -66,22 +66,49 @@ It's written in Stet, whose pages are experimental, and has been tried only in C
 
 ## What's proved
 
-These claims are in site/src/rules, codes.stet, progress.stet, play.stet and app.stet. They hold for every board, on calls that return. Only the last two cover the page's handlers, and they rest on Stet's experimental model of a page. None covers what's drawn.
+The claims are in site/src/rules, codes.stet, progress.stet, play.stet and app.stet. They hold for every board, as long as the code finishes without an error.
+
+All but the last two are about the rules alone. That the page calls on the right rule, counts the hints, writes to the browser's storage and draws the result is only tested.
+
+**Seams and winning**
 
 - A seam makes a creature exactly when a head meets a body there, and it's made of those two halves. Every inner seam is counted once, and both of its tiles agree on what it makes.
 - A game is won exactly when each of the 36 kinds of creature is on as many seams as the census wants. That's also exactly when every line of the census is met and there are no strays.
-- A move never loses or doubles a tile, and changes only the spots that it names. A quarter turn carries each half one side clockwise.
-- Until a game is won, any loose tile can be turned and any two can be swapped, and each such move changes the board. All other turns and swaps are refused, and change nothing. So none of them moves a pinned tile, and nor does pinning, unpinning or asking for a hint. A won game has no pins.
+
+**Moves and pins**
+
+- A move never loses or doubles a tile. A turn or a swap changes only the spots that it names, and a quarter turn carries each half one side clockwise.
+- Until a game is won, any loose tile can be turned and any two can be swapped, and each such move changes the board. All other turns and swaps are refused, and change nothing.
+- No turn or swap moves a pinned tile, and nor does pinning, unpinning or asking for a hint. A won game has no pins.
 - A slide is made exactly when something is pinned and every pinned tile has a spot to go to. It's one move, and carries each pinned tile one spot with an ordinary pin. It loses, doubles and turns no tile, and pinned neighbors make what they did. Where the loose tiles go is only tested.
-- A game that isn't won always has a hint. If it's a move, it leads to a solution that keeps every pinned tile as it lies. That move is legal, brings the board strictly nearer to the solution that the hints lead to, and disturbs no tile that already matches it. It fetches the right tile to its spot, or turns it the right way round. While that solution keeps the pins, asking for a hint never changes to one that's further away.
+
+**Hints**
+
+- A game that isn't won always has a hint, and hints lead to a solution.
+- If the hint is a move, that solution keeps every pinned tile as it lies. The move is legal, and fetches the right tile to its spot or turns it the right way round. It disturbs no tile that's already right.
+- As long as their solution fits the pins, hints never switch to one that's further away.
 - A hint that takes pins out marks just those that its solution needs out, and never a pin that a hint put in. That they're the fewest is only tested.
-- A hint is certain that pins can't win only if no layout at all keeps them and wins. With six or fewer tiles loose, it either finds such a layout or is certain. Putting that into the advice's words is only tested.
-- From any layout, whatever is pinned, following the hints wins in at most two moves a tile, with at most one hint that takes pins out.
-- A save records the layout, pins and moves that it's given, and where the hints were leading. It records their count too, and never lowers it for a game that's under way. Any saved layout of a puzzle's tiles can be taken up again, on that puzzle. It has the layout and moves that were recorded, and its hints lead where they did. Unless it's won, it has the player's pins, and a hint's pin on each tile that a hint placed and that's still there. A save leaves every other board alone, except that a fresh puzzle replaces the last of its size.
+- A hint is certain that pins can't win only if no layout at all keeps them and wins. With six or fewer tiles loose, it either finds such a layout or is certain.
+- From any layout, whatever is pinned, following the hints wins, with at most one hint that takes pins out. That takes at most two moves a tile if each turn is made in one go, as **Do it** makes it. By hand it can take more, since each quarter turn is a move.
+
+**Saves**
+
+- A save records the layout, pins and moves that it's given, and where the hints were leading. It records the count of hints too, and never lowers it for a game that's under way.
+- A saved game can be taken up again on the same puzzle, with the same layout and moves, and its hints lead where they did. Unless it's won, it has the player's pins, and a hint's pin on each tile that a hint placed and that's still there.
+- A save leaves every other board alone, except that a fresh puzzle replaces the last of its size.
 - A best score comes only from a won game that's saved under that stop, has that game's moves and hints, and never gets worse. The field guide gains just the creatures of a board that's won, and loses none.
-- Every fresh puzzle with a seed of up to nine digits has a code, and reading that code gives back the same size and seed, which are all that a puzzle is dealt from. A stop has none. Nothing is read as a code but a size, a hyphen and the digits of such a seed, apart from capitals and spaces at the ends. That untidy codes are accepted is only tested.
-- The page deals a new fresh puzzle only after it has found no unfinished one of that size with moves or the player's pins on it, or the player has said yes to a question. The question's words are only tested.
-- Opening a code opens no puzzle and saves nothing unless the code could be read, and then opens only the puzzle that it names. It does so only after it has found no other unfinished puzzle of that size with moves or the player's pins on it, or the player has said yes to a question.
+
+**Codes**
+
+- Every fresh puzzle with a seed of up to nine digits has a code, and a stop has none. Reading the code gives back the same size and seed, which are all that a puzzle is dealt from.
+- Nothing is read as a code but a size, a hyphen and the digits of such a seed, apart from capitals and spaces at the ends. That untidy codes are accepted is only tested.
+
+**Asking first**
+
+These two cover the page itself, and rest on Stet's experimental model of a page. "Work" here means moves or the player's pins on an unfinished puzzle. The words of each question are only tested.
+
+- The page deals a new fresh puzzle only if it has found no work on one of that size, or the player has said yes to a question.
+- Opening a code saves nothing unless the code can be read, and either the page has found no work on another puzzle of that size or the player has said yes to a question. That the code's own puzzle then goes on the table is only tested. A tab that has missed another's save of that size shows the other tab's puzzle instead.
 
 ## What's checked as it runs
 
