@@ -17,7 +17,7 @@ All of this was on the built site in Chromium. No real phone, screen reader or o
 
 ### For the owner to decide
 
-1. **Small phones don't show the board, the census and the buttons together.** Open a Hurricane at 640 × 360. It gets the upright layout, so only the top 32 of the board's 240 pixels are in view, and the census has scrolled away by the time the whole board shows. At 360 × 640, the buttons are just below the screen. The tickets name only 390 × 800 and 800 × 370, which both fit.
+1. **Small phones don't show the board, the census and the buttons together.** Open a Hurricane at 640 × 360. It gets the upright layout, so only the top 32 of the board's 240 pixels are in view, and half of the census has scrolled away by the time the whole board shows. At 360 × 640, the buttons are just below the screen. The tickets name only 390 × 800 and 800 × 370, which both fit.
 2. **Following hints by tapping can take more than two moves a tile.** On the Duckless Pond, with four tiles, **Do it** wins in 5 moves. Tapping as the advice says takes 10, since "Turn the tile three times" is one move by **Do it** and three by hand. The rule in README.md doesn't say which it means.
 3. **A save that can't be read is dropped without a word.** Cut the text under "progress" short and reload. The page opens on the Garden Gate as if for a new player. README.md gives this limit, and the text is kept under "progress.unread", but nothing on the page tells the player.
 4. **A tab that has missed another's save can open the wrong puzzle for a code, without a word.** Put a save with a move on `sneeze-5` into storage without the tab hearing of it, and open `sneeze-6`. Puzzles closes, and `sneeze-5` is on the table. No work is lost. This was seen only by writing to storage directly, since really freezing a tab didn't cause it.
