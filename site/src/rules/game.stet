@@ -236,6 +236,11 @@ pub fn Game.slide(edit self, side: Side) -> Bool {
   true
 }
 
+// Whether the player could win by this one turn or swap of loose tiles.
+spec fn Game.is_won_by(self, move: Move) -> Bool {
+  @layout.allows(move) and @pin_against(move) is none and @puzzle.is_solved_by(@layout.after(move))
+}
+
 // The guide becomes the best solution that's found for the pins. It never changes from one that
 // keeps them all to one that doesn't, or that's further away, so hints can't go round in circles.
 pub fn Game.choose_hint(edit self) -> Hint? {
@@ -243,6 +248,11 @@ pub fn Game.choose_hint(edit self) -> Hint? {
   claim (result is none) == @is_won()
   claim if keeps_pins(old @guide, @layout, @pins) {
     result is not some(:unpin(_, _)) and distance(@layout, @guide) <= distance(@layout, old @guide)
+  }
+
+  // If one move would win, the hint is such a move.
+  claim if not @is_won() and (any move: Move { @is_won_by(move) }) {
+    result is some(:place(spot)) and @hint_for(spot) is some(hinted) and @is_won_by(hinted)
   }
 
   claim if result is some(:place(spot)) {

@@ -1,7 +1,9 @@
 import /site/src/choices { Choice }
 import /site/src/levels { Level }
+import ./fitting { all_solutions, fit_around }
 import ./layout { Piece, Turns, in_order }
 import ./puzzle { square_puzzle }
+import ./search { upside_down }
 
 test "a game is won by its last move, and takes no more" {
   var game = Game(square_puzzle())
@@ -51,6 +53,39 @@ test "a hint finishes the player's own solution, and not the one that was dealt"
   var game = Game.resume(square_puzzle(), layout, 0) else panic("it fits")
   expect game.choose_hint() == :place(0) and game.hint_for(0) == :turn(0, 3)
   expect game.hint_for(3) is none
+}
+
+// All of a small board's solutions. A large one has too many, so it gets those round each pin.
+fn winning_boards(puzzle: Puzzle) -> List<Layout> {
+  size = puzzle.start.size()
+  if size <= 6 { return all_solutions(puzzle) }
+  var found: List<Layout> = [puzzle.solution, upside_down(puzzle.solution)]
+  for spot in 0..size {
+    var tries_left = 100_000
+    is_kept = List.filled_by(size, at => at == spot)
+    if fit_around(puzzle, puzzle.start, is_kept, edit tries_left) is :found(one) { found.push(one) }
+  }
+
+  found
+}
+
+test "on each stop, one hint wins a board that's one swap or one turn from a winning board" {
+  set_time_limit(120s)
+  puzzle = each(Level.all).puzzle()
+  var slips = List<Move>()
+  for spot in 0..puzzle.start.size() {
+    for turns in 1..4 { slips.push(:turn(spot, turns)) }
+    for other in 0..spot { slips.push(:swap(spot, other)) }
+  }
+
+  for solution in winning_boards(puzzle) {
+    for slip in slips {
+      var game = Game.resume(puzzle, solution.after(slip), 0) else panic("it fits")
+      if game.is_won() { continue }
+      some(:place(spot)) = game.choose_hint() else panic("the hint isn't a move")
+      expect game.play(game.hint_for(spot) else panic("the hint has no move")) and game.is_won()
+    }
+  }
 }
 
 test "a later hint doesn't move a tile that an earlier one put in place" {
