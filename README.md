@@ -40,7 +40,9 @@ It's written in Stet, whose pages are experimental, and has been tried only in C
 
 ### Hints
 
-- Hints come from a solution that the page has verified, and never suggest a slide. It looks for the one nearest to the player's layout, among those that leave every pinned tile as it lies. With more than six tiles loose, that search may give up, and the hints then lead to the nearest that it knows. A hint may take up to a second.
+- Hints come from a solution that the page has verified, and never suggest a slide. A hint may take up to a second.
+- If one swap of loose tiles would win, or one turn of a loose tile by one, two or three quarters, a new hint is such a move. That holds on a board of any size, whatever the hints were leading to.
+- Otherwise the page looks for the nearest solution that leaves every pinned tile as it lies. "Nearest" goes by spots, and doesn't mean the fewest moves: a spot counts 2 if it has the wrong tile, 1 if its tile only needs turning and 0 if it's right, and the lowest total is nearest. With more than six tiles loose, that search may give up, and the hints then lead to the nearest that it knows.
 - If it finds none, the hint marks pins to take out, and **Do it** takes them all out in one step, which is one hint and no move. The remaining pins fit a verified solution. It marks the fewest possible on boards of up to six tiles, and elsewhere as few as it can find.
 - The advice says "No winning board keeps all these pins" only if that's certain, and otherwise that it couldn't find one.
 - When a hint's tile reaches its place, by **Do it** or by the player's own turn or swap, it's pinned in that same step. No later hint marks that pin. Unpinning the tile frees it, and a slide makes its pin an ordinary one.
@@ -85,8 +87,9 @@ All but the last two are about the rules alone. That the page calls on the right
 **Hints**
 
 - A game that isn't won always has a hint, and hints lead to a solution.
+- If one turn or swap of loose tiles would win, a new hint is such a move.
 - If the hint is a move, that solution keeps every pinned tile as it lies. The move is legal, and fetches the right tile to its spot or turns it the right way round. It disturbs no tile that's already right.
-- As long as their solution fits the pins, hints never switch to one that's further away.
+- As long as their solution fits the pins, hints never switch to one that's further away, except to win in one move.
 - A hint that takes pins out marks just those that its solution needs out, and never a pin that a hint put in. That they're the fewest is only tested.
 - A hint is certain that pins can't win only if no layout at all keeps them and wins. With six or fewer tiles loose, it either finds such a layout or is certain.
 - From any layout, whatever is pinned, following the hints wins, with at most one hint that takes pins out. That takes at most two moves a tile if each turn is made in one go, as **Do it** makes it. By hand it can take more, since each quarter turn is a move.

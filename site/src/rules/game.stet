@@ -236,23 +236,45 @@ pub fn Game.slide(edit self, side: Side) -> Bool {
   true
 }
 
-// Whether the player could win by this one turn or swap of loose tiles.
+// Whether this is a turn or a swap of loose tiles that wins.
 spec fn Game.is_won_by(self, move: Move) -> Bool {
-  @layout.allows(move) and @pin_against(move) is none and @puzzle.is_solved_by(@layout.after(move))
+  @layout.allows(move) and @puzzle.is_solved_by(@layout.after(move)) and match move {
+    :swap(one, other) => @pins[one] == :loose and @pins[other] == :loose
+    :turn(spot, _) => @pins[spot] == :loose
+  }
+}
+
+// There are few enough moves to try them all, on a board of any size.
+fn Game.winning_move(self) -> Move? {
+  claim if result is some(move) { @is_won_by(move) }
+  claim if result is none {
+    every move: Move { not @is_won_by(move) }
+  }
+
+  @layout.moves()
+    .first_where(move => @pin_against(move) is none and @puzzle.is_solved_by(@layout.after(move)))
+}
+
+// Whether the next move for this spot wins the game.
+spec fn Game.hint_wins(self, spot: Int) -> Bool {
+  @puzzle.set.shape.has(spot) and @hint_for(spot) is some(move) and @is_won_by(move)
 }
 
 // The guide becomes the best solution that's found for the pins. It never changes from one that
 // keeps them all to one that doesn't, or that's further away, so hints can't go round in circles.
+// A win that's one move away counts as the nearest of all, whatever its distance.
 pub fn Game.choose_hint(edit self) -> Hint? {
   claim identical(self, Game { ..old self, guide: @guide })
   claim (result is none) == @is_won()
   claim if keeps_pins(old @guide, @layout, @pins) {
-    result is not some(:unpin(_, _)) and distance(@layout, @guide) <= distance(@layout, old @guide)
+    result is not some(:unpin(_, _))
+      and (distance(@layout, @guide) <= distance(@layout, old @guide)
+        or (result is some(:place(spot)) and @hint_wins(spot)))
   }
 
   // If one move would win, the hint is such a move.
   claim if not @is_won() and (any move: Move { @is_won_by(move) }) {
-    result is some(:place(spot)) and @hint_for(spot) is some(hinted) and @is_won_by(hinted)
+    result is some(:place(spot)) and @hint_wins(spot)
   }
 
   claim if result is some(:place(spot)) {
@@ -280,6 +302,10 @@ pub fn Game.choose_hint(edit self) -> Hint? {
   claim if result is some(:unpin(_, false)) { @pins.count(pin => pin == :loose) > 6 }
 
   if @is_won() { return none }
+  if @winning_move() is some(move) {
+    @guide = @layout.after(move)
+    return :place(try first_wrong_spot(@layout, @guide))
+  }
 
   chosen = choose_guide(@puzzle, @layout, @pins, @guide)
   @guide = chosen.solution
@@ -359,6 +385,7 @@ fn after_following_hints(start: Game) -> (Game, Int) {
   while game.choose_hint() is some(hint) {
     invariant game.layout.size() == start.layout.size()
     invariant game.moves == start.moves
+      or (game.is_won() and game.moves <= limit)
       or (keeps_pins(game.guide, game.layout, game.pins)
         and game.moves + distance(game.layout, game.guide) <= limit)
     invariant unpinnings == 0
@@ -373,6 +400,8 @@ fn after_following_hints(start: Game) -> (Game, Int) {
         invariant game.layout.size() == start.layout.size()
           and keeps_pins(game.guide, game.layout, game.pins)
         invariant game.moves + distance(game.layout, game.guide) <= limit
+          or (game.hint_wins(spot) and not game.is_won() and game.moves < limit)
+          or (game.is_won() and game.moves <= limit)
 
         _ = game.pin_if_placed(spot)
       }

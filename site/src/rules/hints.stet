@@ -54,6 +54,13 @@ pub fn step_toward(layout: Layout, goal: Layout, spot: Int) -> Move? {
     }
   }
 
+  // If the goal is one move away, this is the only step that it takes.
+  claim every only: Move {
+    if result is some(move) and layout.allows(only) and layout.after(only) == goal {
+      layout.after(move) == goal
+    }
+  }
+
   (piece, wanted) = (layout.pieces[spot], goal.pieces[spot])
   if piece == wanted { return none }
   move: Move = if piece.tile == wanted.tile {

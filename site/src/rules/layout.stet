@@ -62,6 +62,38 @@ pub fn Layout.allows(self, move: Move) -> Bool {
   }
 }
 
+// Every move that it allows, with the turns first.
+pub fn Layout.moves(self) -> List<Move> {
+  claim every move: Move { result.has(move) == @allows(move) }
+
+  var moves = List<Move>()
+  for spot in 0..@size() {
+    invariant every move: Move {
+      moves.has(move) == (move is :turn(at, _) and at < spot and @allows(move))
+    }
+
+    for turns in 1..4 { moves.push(:turn(spot, turns)) }
+  }
+
+  for one in 0..@size() {
+    invariant every move: Move {
+      moves.has(move) == (@allows(move) and not (move is :swap(at, _) and at >= one))
+    }
+
+    for other in 0..@size() {
+      invariant every move: Move {
+        moves.has(move)
+          == (@allows(move)
+            and not (move is :swap(at, to) and (at > one or (at == one and to >= other))))
+      }
+
+      if other != one { moves.push(:swap(one, other)) }
+    }
+  }
+
+  moves
+}
+
 pub fn Layout.after(self, move: Move) -> Layout {
   require @allows(move)
   claim result.size() == @size() and result != self
