@@ -4,14 +4,14 @@ import test_tabs { BrowserTab, css, open_blank_tab }
 import ./choices { Choice }
 import ./progress { Progress }
 
-pub fn open_with(progress: Progress) -> BrowserTab {
-  tab = open_blank_tab()
+pub fn open_with(progress: Progress, browser: Str = "tab") -> BrowserTab {
+  tab = open_blank_tab(browser: browser)
   tab.store(:local, "progress", json.encode(progress))
   tab.visit("/")
   tab
 }
 
-pub fn open_at(choice: Choice) -> BrowserTab { open_with(Progress { current: choice }) }
+pub fn open_at(choice: Choice, browser: Str = "tab") -> BrowserTab { open_with(Progress { current: choice }, browser: browser) }
 
 pub fn spot(number: Int) -> Text { css("#spot-{number}") }
 

@@ -4,6 +4,7 @@ import /site/src/player {
   choose, follow_hints, is_at_start, open_at, open_code, pin, pins_on, saved_progress, score_so_far,
   shown_code, spot, tile_label,
 }
+import /site/src/progress { Progress }
 
 with test_tabs
 
@@ -192,15 +193,38 @@ test "a code asks about work that another tab did while it was being typed" {
   expect shown_code(first) == "sneeze-6" and tiles(first) == tiles(second)
 }
 
-test "a code in a tab that missed another's save doesn't erase that work" {
+// What another browser saves once it has opened sneeze-5, and turned its first tile this often.
+fn save_of_sneeze_5(turns: Int) -> Progress {
   other = open_tab("/", browser: "other")
   open_code(other, "sneeze-5")
-  other.press_in(spot(0), "r")
-  theirs = saved_progress(other)
+  for _ in 0..turns { other.press_in(spot(0), "r") }
+  saved_progress(other)
+}
+
+test "a code in a tab that missed another's save asks about that work, and then opens" {
+  theirs = save_of_sneeze_5(1)
   tab = open_tab("/")
   tab.store(:local, "progress", json.encode(theirs), is_heard: false)
   open_code(tab, "sneeze-6")
-  expect saved_progress(tab).bookmarks == theirs.bookmarks and shown_code(tab) == "sneeze-5"
+  expect tab.is_visible("Give up the puzzle that's under way?")
+  tab.click("Keep playing")
+  expect tab.value("Puzzle code") == "sneeze-6" and saved_progress(tab) == theirs
+
+  tab.click("Open")
+  tab.click("Give it up")
+  start = tiles(open_at(:fresh(:sneeze, 6), browser: "third"))
+  for _ in 0..2 {
+    expect tab.count(css("dialog")) == 0 and shown_code(tab) == "sneeze-6"
+    expect tiles(tab) == start and score_so_far(tab) == (0, 0)
+    tab.reload()
+  }
+}
+
+test "it opens with no question if the save that it missed has no work on it" {
+  tab = open_tab("/")
+  tab.store(:local, "progress", json.encode(save_of_sneeze_5(0)), is_heard: false)
+  open_code(tab, "sneeze-6")
+  expect tab.count(css("dialog")) == 0 and shown_code(tab) == "sneeze-6"
 }
 
 test "on a phone, either way up, the box and its refusal are in view together" {
