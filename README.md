@@ -63,6 +63,8 @@ It's written in Stet, whose pages are experimental, and has been tried only in C
 
 - Boards, pins, best scores and sightings are kept in the browser. Undo's history isn't. A save from before there were pins opens with pins on just the tiles that hints placed.
 - Two tabs on the same puzzle play one game: each follows the other's moves, pins and hints, and can't undo past them.
+- A tab that has missed another's save, as a frozen one can, chooses a puzzle just as it would if it had heard. That goes for a code, a stop, a size, **Deal another** and **Next puzzle**. So when **Open** closes Puzzles, the code's own puzzle is on the table.
+- A yes gives up only the puzzle that was asked about. If another tab has meanwhile put work into a different one of that size, the page asks again.
 - A save or a code names its puzzle only by its stop or its seed, so what those deal must never change.
 - Saving has limits. A browser that's killed can lose a minute of play, and one of two tabs can lose a step if both save in the same instant. A save with one unreadable value starts the player afresh, though its text is kept under "progress.unread".
 
@@ -111,7 +113,7 @@ All but the last two are about the rules alone. That the page calls on the right
 These two cover the page itself, and rest on Stet's experimental model of a page. "Work" here means moves or the player's pins on an unfinished puzzle. The words of each question are only tested.
 
 - The page deals a new fresh puzzle only if it has found no work on one of that size, or the player has said yes to a question.
-- Opening a code saves nothing unless the code can be read, and either the page has found no work on another puzzle of that size or the player has said yes to a question. That the code's own puzzle then goes on the table is only tested. A tab that has missed another's save of that size shows the other tab's puzzle instead.
+- Opening a code saves nothing unless the code can be read, and either the page has found no work on another puzzle of that size or the player has said yes to a question. That the code's own puzzle then goes on the table is only tested.
 
 ## What's checked as it runs
 
@@ -130,6 +132,7 @@ The dealer and the search for the nearest solution aren't proved. The search tha
 - That a hint takes under a second, in test/waits.py. On some 5,800 generated boards, timed once by hand and not on a phone, the slowest took 350 ms, and every hint that took pins out was certain. So the advice that a hint couldn't find a winning board is tested only in the rules and as words, with the search cut short.
 - Counting hints, pinning a hint's tile as it lands, ending a hint, Undo, Redo, Start over, and that the page saves the game in hand after each step, under the right puzzle. Generated sessions on the first two stops, in one tab and in two, are compared with a plain model of the rules above.
 - That the code on the screen is that of the puzzle on the table, that a new deal's seed fits in a code, and that the box passes its text on and shows the refusal. That a code takes up a puzzle that's under way, begins any other afresh, and gives the same tiles in another browser. The refusal is marked as an alert, but no screen reader has been tried.
+- That a tab that has missed a save asks, shows and saves what one that heard it does, and that each puzzle whose work goes has had its own question. The ways to choose a puzzle are tried against another tab's puzzle that's untouched, turned, pinned or won.
 - Everything on the screen, including the stars and the figures beside the census. One test works those figures out again from where the heads and bodies are drawn, and another reads each hint back from its marks. Others cover the mouse, touch, keys that are pressed or held, interrupted drags, damaged and older saves, two tabs, small windows, and every puzzle size on a phone either way up.
 - That creatures open their eyes, blink, stretch and march off, and keep still for someone who asks for less motion. Page tests hold animations still, so test/motion.py measures them on the built site.
 - That a stray's ring is red and dashed and a wanted creature's green, that a move makes a tone only while the sound is on, and that one click selects a whole code, in test/senses.py. That each animal's head and body have a detail of their own, such as the goat's horns.

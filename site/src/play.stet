@@ -4,6 +4,7 @@ import extra/undo { History }
 import widgets/dialog
 import ./choices { Choice, Strength }
 import ./codes { read_code, seed_limit }
+import ./levels { Level }
 import ./progress { Progress }
 import ./rules/animals { Creature }
 import ./rules/game { Game, Hint }
@@ -45,7 +46,7 @@ pub live can_start_over = @game.moves > 0 or @game.has_pins()
 pub live hinted_move: Move? = if @hint is some(:place(spot)) { @game.hint_for(spot) } else { none }
 
 // Takes a puzzle up where it was left, or from the start if it was won.
-pub fn open(chosen: Choice) {
+fn open(chosen: Choice) {
   if chosen == @choice and not @is_won { return save() }
   if @progress.bookmark(chosen) is some(mark) and not mark.is_won {
     lay_out(chosen, mark.game() else Game(chosen.puzzle()), mark.hints)
@@ -68,6 +69,10 @@ fn catch_up() {
   if not is_same { lay_out(mark.choice, theirs, mark.hints) }
 }
 
+// A frozen tab can miss another's save. So whatever chooses a puzzle calls this first, and again
+// after any question.
+fn hear_missed_saves() { @saved.read_again() }
+
 fn lay_out(chosen: Choice, first: Game, hints: Size) {
   @choice = chosen
   @game = first
@@ -83,7 +88,8 @@ fn deal_fresh(strength: Strength) { open(:fresh(strength, u32(Random.below(seed_
 pub action deal_another(strength: Strength) {
   skip if running
 
-  if @progress.has_work_on(strength) {
+  hear_missed_saves()
+  while @progress.worked_on(strength) is some(at_stake) {
     is_sure = await dialog.confirm(
       "Give up this puzzle?",
       detail: "You won't be able to come back to it.",
@@ -92,6 +98,10 @@ pub action deal_another(strength: Strength) {
       is_destructive: true,
     )
     if not is_sure { return }
+
+    // The yes was about that puzzle, and another tab may since have begun a different one.
+    hear_missed_saves()
+    if @progress.worked_on(strength) == at_stake { break }
   }
 
   deal_fresh(strength)
@@ -106,7 +116,8 @@ pub fn open_code(typed: Str) -> CodeOutcome {
   claim never uses Storage.set except [accept_code]
 
   chosen = read_code(typed) else return :refused
-  if @progress.would_lose_work(chosen) {
+  hear_missed_saves()
+  while @progress.work_lost_to(chosen) is some(at_stake) {
     is_sure = await dialog.confirm(
       "Give up the puzzle that's under way?",
       detail: "You've begun another of this size. This code replaces it, and its moves and pins will be lost.",
@@ -115,6 +126,8 @@ pub fn open_code(typed: Str) -> CodeOutcome {
       is_destructive: true,
     )
     if not is_sure { return :declined }
+    hear_missed_saves()
+    if @progress.work_lost_to(chosen) == at_stake { break }
   }
 
   accept_code(chosen)
@@ -127,12 +140,18 @@ fn accept_code(chosen: Choice) { open(chosen) }
 // After the last stop, and after any fresh puzzle, comes a fresh one.
 pub fn go_on() {
   match @choice {
-    :stop(level) => if level.next() is some(next) { open(:stop(next)) } else { open_fresh(:sneeze) }
+    :stop(level) => if level.next() is some(next) { open_stop(next) } else { open_fresh(:sneeze) }
     :fresh(strength, _) => open_fresh(strength)
   }
 }
 
+pub fn open_stop(level: Level) {
+  hear_missed_saves()
+  open(:stop(level))
+}
+
 pub fn open_fresh(strength: Strength) {
+  hear_missed_saves()
   if @progress.unfinished(strength) is some(left) { open(left) } else { deal_fresh(strength) }
 }
 

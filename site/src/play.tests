@@ -1,5 +1,5 @@
 import test_tabs { css, open_blank_tab, open_tab }
-import ./player { is_at_start, open_at, open_with, spot, tile_label }
+import ./player { choose, is_at_start, open_at, open_with, spot, tile_label }
 import ./progress { Bookmark }
 import ./rules/layout { Piece }
 
@@ -65,5 +65,13 @@ test "the game goes on when nothing can be saved" {
   tab = open_tab("/")
   tab.set_storage_full(true)
   tab.click(spot(1))
+  expect tile_label(tab, 1).contains("top fish head")
+}
+
+test "a board that there was no room to save is still there after a visit to another" {
+  tab = open_tab("/")
+  tab.set_storage_full(true)
+  tab.press_in(spot(1), "r")
+  for title in ["The Bakery", "A Sneeze", "The Garden Gate"] { choose(tab, title) }
   expect tile_label(tab, 1).contains("top fish head")
 }

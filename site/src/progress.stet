@@ -175,34 +175,33 @@ pub fn Progress.unfinished(self, strength: Strength) -> Choice? {
   )?.choice
 }
 
-// Whether a fresh puzzle of this strength has moves or pins on it, and isn't yet won.
-pub fn Progress.has_work_on(self, strength: Strength) -> Bool {
-  claim result == any mark in @bookmarks {
-    mark.is_fresh(strength) and not mark.is_won and (mark.moves > 0 or not mark.pinned.is_empty())
-  }
+// The fresh puzzle of this strength that has moves or pins on it, and isn't yet won.
+pub fn Progress.worked_on(self, strength: Strength) -> Choice? {
+  claim (result is not none) == any mark in @bookmarks { mark.is_begun(strength) }
+  claim if result is some(choice) { any mark in @bookmarks { mark.choice == choice and mark.is_begun(strength) } }
 
-  @bookmarks.any(mark => share_a_place(mark.choice, :fresh(strength, 0)) and mark.has_work())
+  @bookmarks.first_where(mark => share_a_place(mark.choice, :fresh(strength, 0)) and mark.has_work())?.choice
 }
 
-// Whether saving this puzzle would replace another that has moves or pins on it, and isn't yet won.
-pub fn Progress.would_lose_work(self, choice: Choice) -> Bool {
-  claim result == any mark in @bookmarks {
-    choice is :fresh(strength, _)
-      and mark.is_fresh(strength)
-      and mark.choice != choice
-      and not mark.is_won
-      and (mark.moves > 0 or not mark.pinned.is_empty())
+// The other puzzle that saving this one would replace, if it has moves or pins and isn't yet won.
+pub fn Progress.work_lost_to(self, choice: Choice) -> Choice? {
+  claim (result is not none) == any mark in @bookmarks {
+    choice is :fresh(strength, _) and mark.is_begun(strength) and mark.choice != choice
   }
 
-  @bookmarks.any(mark => {
+  @bookmarks.first_where(mark => {
     mark.choice != choice and share_a_place(mark.choice, choice) and mark.has_work()
-  })
+  })?.choice
 }
 
 fn Bookmark.has_work(self) -> Bool { not @is_won and (@moves > 0 or not @pinned.is_empty()) }
 
 spec fn Bookmark.is_fresh(self, strength: Strength) -> Bool {
   @choice is :fresh(its_strength, _) and its_strength == strength
+}
+
+spec fn Bookmark.is_begun(self, strength: Strength) -> Bool {
+  @is_fresh(strength) and not @is_won and (@moves > 0 or not @pinned.is_empty())
 }
 
 // Returns none if what was saved isn't a layout of this puzzle's tiles.

@@ -19,7 +19,7 @@ pub view Puzzles(on.close) {
           <Stop
             level={level}
             on.click={
-              play.open(:stop(level))
+              play.open_stop(level)
               on.close()
             }
           />
