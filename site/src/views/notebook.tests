@@ -1,5 +1,7 @@
 import test_tabs { open_tab }
-import /site/src/player { choose, open_at, saved_progress, shown_code }
+import /site/src/player {
+  choose, open_at, open_code, saved_progress, score_so_far, shown_code, spot, tile_label,
+}
 
 with test_tabs
 
@@ -18,4 +20,19 @@ test "each new deal shows the code of its own seed" {
     expect shown_code(tab) == "sniffle-{seed}"
     tab.click("Deal another")
   }
+}
+
+test "Deal another says what will be lost, and that the code brings the puzzle back" {
+  tab = open_tab("/")
+  open_code(tab, "sneeze-5")
+  start = tile_label(tab, 0)
+  tab.press_in(spot(0), "r")
+  tab.click("Deal another")
+  expect tab.is_visible("Give up this puzzle?")
+  expect tab.is_visible(
+    "Its moves and pins will be lost. The code sneeze-5 opens it again from the start."
+  )
+  tab.click("Give it up")
+  open_code(tab, "sneeze-5")
+  expect tile_label(tab, 0) == start and score_so_far(tab) == (0, 0)
 }
