@@ -74,13 +74,16 @@ fn outcome(ours: Progress, theirs: Progress, way: Way, is_late: Bool, is_heard: 
     expect shown_code(tab) == "sneeze-{seed}" and saved.current == sneeze(u32(seed))
   }
 
-  // Each puzzle that had work on it is still there, or there was a question for it.
-  at_stake = (if is_late { ours.bookmarks + theirs.bookmarks } else { theirs.bookmarks }).filter(
-    mark => not mark.is_won and (mark.moves > 0 or not mark.pinned.is_empty())
-  )
-  expect Set.of(
-    at_stake.map(mark => mark.choice).filter(choice => saved.bookmark(choice) is none)
-  ).size <= questions.size
+  // Each puzzle whose work has gone had a question of its own, in which Deal another names it.
+  boards = if is_late { ours.bookmarks + theirs.bookmarks } else { theirs.bookmarks }
+  begun = boards.filter(mark => not mark.is_won and (mark.moves > 0 or not mark.pinned.is_empty()))
+  lost = Set.of(begun.map(mark => mark.choice).filter(choice => saved.bookmark(choice) is none))
+  expect lost.size <= questions.size
+  for choice in lost {
+    if way == :deal_another and choice is :fresh(_, seed) {
+      expect questions.any(words => words.contains(" sneeze-{seed} "))
+    }
+  }
 
   Outcome {
     questions,
