@@ -29,7 +29,7 @@ It's written in Stet, whose pages are experimental, and has been tried only in C
 - Each inner seam makes at most one creature, from a head and a body. Two heads, two bodies and the outer rim make nothing.
 - The counts must match exactly. A creature that isn't listed isn't allowed, so every census ends with "Nobody else". A line such as "No fish-headed cats" warns of one stray whose halves are on the tiles.
 - Any layout with the right census wins. A board that's won takes no more moves until it's started over.
-- There's one fresh puzzle of each size at a time. **Deal another** asks before it gives up one that has moves or pins on it.
+- There's one fresh puzzle of each size at a time. **Deal another** asks before it gives up one that has moves or pins on it. It says that those will be lost, and gives the code that opens that puzzle again from the start.
 
 ### Pins and slides
 

@@ -3,7 +3,7 @@ import storage
 import extra/undo { History }
 import widgets/dialog
 import ./choices { Choice, Strength }
-import ./codes { read_code, seed_limit }
+import ./codes { code_of, read_code, seed_limit }
 import ./levels { Level }
 import ./progress { Progress }
 import ./rules/animals { Creature }
@@ -92,7 +92,7 @@ pub action deal_another(strength: Strength) {
   while @progress.worked_on(strength) is some(at_stake) {
     is_sure = await dialog.confirm(
       "Give up this puzzle?",
-      detail: "You won't be able to come back to it.",
+      detail: describe_giving_up(at_stake),
       accept: "Give it up",
       decline: "Keep playing",
       is_destructive: true,
@@ -105,6 +105,12 @@ pub action deal_another(strength: Strength) {
   }
 
   deal_fresh(strength)
+}
+
+fn describe_giving_up(choice: Choice) -> Text {
+  loss = "Its moves and pins will be lost."
+  code = code_of(choice) else return loss
+  "{loss} The code {code} opens it again from the start."
 }
 
 pub type CodeOutcome = opened | refused | declined

@@ -47,6 +47,10 @@ test "Deal another asks before it throws a board's moves away" {
   expect tile_label(tab, 0) != turned and tab.is_disabled("Start over")
 }
 
+test "a puzzle whose seed is too long for a code isn't promised one" {
+  expect describe_giving_up(:fresh(:sneeze, 1_000_000_000)) == "Its moves and pins will be lost."
+}
+
 test "a saved board that doubles a tile, or is the wrong size, is started again" {
   tiles: List<Int> = each([1, 1], [1, 0, 2], [])
   pieces = tiles.map(tile => Piece { tile, turns: 1 })
