@@ -76,6 +76,27 @@ test "on a phone, either way up, the longest code is all in view, and so is the 
   }
 }
 
+test "on a small phone on its side, the whole game is in view, with the census beside the board" {
+  set_time_limit(120s)
+  fresh = [Choice.fresh(:hurricane, 999_999_999), Choice.fresh(:sneeze, 482_637_352)]
+  tab = open_at(each(fresh + Level.all.map(level => Choice.stop(level))))
+  tab.set_reduced_motion(true)
+  for tool in ["Turn", "Pin"] {
+    tab.click(tool)
+    for (width, height) in [(640, 360), (667, 375), (800, 370)] {
+      tab.resize(width, height)
+      parts = ".cloth-mat, .census li, .advice, .puzzle-code, button:not(.tile)"
+      for box in tab.bounding_boxes(css(parts)) {
+        expect box.x >= 0.0 and box.x + box.width <= F64(width)
+        expect box.y >= 0.0 and box.y + box.height <= F64(height)
+      }
+
+      board = tab.bounding_box(css(".cloth-mat"))
+      expect tab.bounding_box(css(".census")).x >= board.x + board.width
+    }
+  }
+}
+
 test "choosing Pin moves neither the board nor the other buttons, and its own are in view" {
   set_time_limit(120s)
   tab = open_at(:stop(:hall))
