@@ -34,7 +34,7 @@ class Page:
                 return reply["result"]
 
     def run(self, script):
-        reply = self.send("Runtime.evaluate", expression=script, returnByValue=True)
+        reply = self.send("Runtime.evaluate", expression=script, returnByValue=True, awaitPromise=True)
         assert "exceptionDetails" not in reply, reply
         return reply["result"].get("value")
 
@@ -51,16 +51,35 @@ class Page:
         self.wait_for(selector)
         self.run(f"document.querySelector({json.dumps(selector)}).click()")
 
+    def resize(self, width, height):
+        self.send("Emulation.setDeviceMetricsOverride",
+                  width=width, height=height, deviceScaleFactor=1, mobile=False)
+
     def open(self, width, height, motion):
         """Loads the page as a new visitor, with `motion` as their prefers-reduced-motion."""
         self.send("Page.navigate", url="about:blank")
         self.send("Storage.clearDataForOrigin", origin=self.url, storageTypes="all")
-        self.send("Emulation.setDeviceMetricsOverride",
-                  width=width, height=height, deviceScaleFactor=1, mobile=False)
+        self.resize(width, height)
         self.send("Emulation.setEmulatedMedia",
                   features=[{"name": "prefers-reduced-motion", "value": motion}])
         self.send("Page.navigate", url=self.url)
         self.wait_for(".tile")
+
+    def enter_code(self, code):
+        """Types a code in Puzzles, which has to be open, and presses Open."""
+        self.wait_for(".code-box input")
+        self.run("document.querySelector('.code-box input').select()")
+        self.send("Input.insertText", text=code)
+        self.click(".code-box button")
+
+    def choose(self, puzzle):
+        """Puts a puzzle on the table, by its stop's number or its code."""
+        self.click(".masthead button")
+        if isinstance(puzzle, int):
+            self.click(f".stops li:nth-child({puzzle}) .stop")
+        else:
+            self.enter_code(puzzle)
+        self.wait_for(".page:not(:has(dialog))")
 
 
 class QuietHandler(http.server.SimpleHTTPRequestHandler):
