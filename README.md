@@ -59,6 +59,11 @@ It's written in Stet, whose pages are experimental, and has been tried only in C
 - If the player has that very puzzle under way, it's taken up where they left it. Otherwise it begins on its starting board, and is a fresh puzzle like any other.
 - So it replaces any other fresh puzzle of its size. If that one is unfinished and has moves or pins on it, **Open** asks first, as **Deal another** does. Saying no changes nothing, and Puzzles stays open with the code in the box.
 
+### Screens
+
+- In a window that's wider than it's tall, and at least 640 × 360, the census is beside the board. The whole board, census, advice, buttons and any code are in view without scrolling, whichever tool is chosen. That's with the browser's usual text size of 16 pixels.
+- Upright phones and smaller windows may scroll, and so may any window with larger text.
+
 ### Saves
 
 - Boards, pins, best scores and sightings are kept in the browser. Undo's history isn't. A save from before there were pins opens with pins on just the tiles that hints placed.
@@ -134,6 +139,7 @@ The dealer and the search for the nearest solution aren't proved. The search tha
 - That the code on the screen is that of the puzzle on the table, that a new deal's seed fits in a code, and that the box passes its text on and shows the refusal. That a code takes up a puzzle that's under way, begins any other afresh, and gives the same tiles in another browser. The refusal is marked as an alert, but no screen reader has been tried.
 - That a tab that has missed a save asks, shows and saves what one that heard it does, and that each puzzle whose work goes has had its own question. The ways to choose a puzzle are tried against another tab's puzzle that's untouched, turned, pinned or won.
 - Everything on the screen, including the stars and the figures beside the census. One test works those figures out again from where the heads and bodies are drawn, and another reads each hint back from its marks. Others cover the mouse, touch, keys that are pressed or held, interrupted drags, damaged and older saves, two tabs, small windows, and every puzzle size on a phone either way up.
+- That a wide window shows the whole game, in test/sideways.py. It tries every stop, each fresh size and each tool, in the windows on either side of each of the style sheets' breakpoints. Only one set of fonts has been tried.
 - That creatures open their eyes, blink, stretch and march off, and keep still for someone who asks for less motion. Page tests hold animations still, so test/motion.py measures them on the built site.
 - That a stray's ring is red and dashed and a wanted creature's green, that a move makes a tone only while the sound is on, and that one click selects a whole code, in test/senses.py. That each animal's head and body have a detail of their own, such as the goat's horns.
 

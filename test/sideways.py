@@ -73,6 +73,9 @@ def faults_in(page, sizes):
 
 with built_page() as page:
     page.open(1280, 800, "reduce")
+
+    # The drawings take no room of their own, and redrawing them would take most of the time.
+    page.run("document.styleSheets[0].insertRule('.village, .tile > svg, .portrait { display: none !important }')")
     sizes, failures = windows(page), []
     for puzzle in PUZZLES:
         page.choose(puzzle)

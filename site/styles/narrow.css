@@ -1,5 +1,5 @@
 /* On a narrow screen the census goes above the board, where both can be seen at once. */
-@media (max-width: 56rem) and (orientation: portrait), (max-width: 40rem) {
+@media (max-width: 56rem) and (orientation: portrait), (max-width: 39.99rem) {
   .masthead { padding: 0.6rem 0.6rem 0.2rem }
   .table { grid-template-columns: minmax(0, 1fr); align-content: start; gap: 0.7rem; padding: 0.4rem 0.6rem 0.6rem }
   .cloth-mat { --tile: clamp(80px, (100dvh - var(--all-but-tiles, 525px)) / var(--rows), 300px) }
@@ -33,26 +33,44 @@
   .mark { display: none }
 }
 
-/* A phone on its side keeps the two columns, and gives the whole of one to the board and its buttons. */
-@media (max-height: 32rem) and (min-width: 40.01rem) {
-  .page { grid-template: "play masthead" auto "play notebook" 1fr / minmax(0, 1fr) 17rem; gap: 0.3rem 0.6rem; padding: 0.4rem 0.6rem }
+/* A small window on its side keeps the two columns, and gives the whole of one to the board and its buttons. */
+@media (min-width: 40rem) and (max-height: 40rem) and (orientation: landscape),
+  (min-width: 40rem) and (max-width: 60rem) and (orientation: landscape) {
+  .page {
+    grid-template: "play masthead" auto "play notebook" 1fr / minmax(0, 1fr) clamp(16rem, 34vw, 23rem);
+    gap: 0.3rem 0.6rem;
+    padding: 0.4rem max(0.6rem, 50% - 36.5rem);
+  }
+
   .masthead { grid-area: masthead; gap: 0.3rem; padding: 0 }
+  .masthead h1 { font-size: 0.8rem; line-height: 1.05 }
   .table { display: contents }
-  .play-area { --advice-height: 2.6rem; grid-area: play; align-self: start; row-gap: 0.3rem }
-  .cloth-mat { --hem: 8px; --tile: calc((100dvh - 126px) / var(--rows)) }
-  .advice { padding-inline: 0.5rem; font-size: 0.8rem }
-  .notebook { grid-area: notebook; align-self: start; gap: 0.3rem; padding: 0.6rem 0.8rem }
+
+  /* The advice has room for three lines, which it needs beside the slide buttons. */
+  .play-area { --advice-height: 2.7rem; grid-area: play; align-self: start; row-gap: 0.3rem }
+  .advice { padding: 0 0.5rem; border-radius: 0.6rem; font-size: 0.8rem; line-height: 1.1 }
+  .page .slides button.round { width: clamp(2.25rem, 5.5vw, 2.6rem); min-height: 0; aspect-ratio: 1 }
+  .cloth-mat { --hem: 8px; --tile: min((100dvh - 126px) / var(--rows), 330px) }
+
+  .notebook { grid-area: notebook; align-self: start; gap: 0.3rem; padding: 0.4rem 0.8rem }
   .notebook h2 { font-size: 1.1rem }
-  .masthead h1 { font-size: 0.8rem }
-  .table:has(#spot-4) .story:not(:has(button)), .census .tip { display: none }
-  .likeness { --height: 2.3rem }
-  .mark { width: 1.9rem; height: 1.9rem; font-size: 0.75rem }
-  .entry { padding: 0 }
+  .census .tip { display: none }
+  .likeness { --height: clamp(1.8rem, 8dvh, 3.4rem) }
+  .mark { width: 1.8rem; height: 1.8rem; font-size: 0.75rem }
+  .entry { gap: 0.4rem; padding: 0 }
+  .entry .words { line-height: 1.1 }
   .entry b { font-size: 0.85rem }
+  .entry small { font-size: 0.8rem }
+}
+
+/* A phone on its side has room for a story only if the census is short. */
+@media (min-width: 40rem) and (max-height: 32rem) {
+  .story { font-size: 0.8rem; line-height: 1.2 }
+  .table:has(#spot-4) .story:not(:has(button)) { display: none }
 }
 
 /* A phone has no line to spare, either way up, so a puzzle's code takes the place of "Fresh puzzle". */
-@media (max-width: 56rem) and (orientation: portrait), (max-width: 40rem), (max-height: 32rem) {
+@media (max-width: 56rem) and (orientation: portrait), (max-width: 39.99rem), (max-height: 32rem) {
   .eyebrow:has(~ .puzzle-code) { display: none }
   .notebook .puzzle-code { font-size: 0.82rem; line-height: 1.25 }
 }
@@ -63,7 +81,7 @@
   .page .controls button:has(> .label) { width: 2.6rem; padding: 0 }
 }
 
-@media (max-width: 46rem), (max-height: 32rem) {
+@media (max-width: 46rem), (max-height: 40rem), (max-width: 60rem) and (orientation: landscape) {
   .label { position: absolute; width: 1px; height: 1px; overflow: hidden; clip-path: inset(50%) }
   .page button:has(> .label) { width: 2.6rem; padding: 0 }
   .masthead nav, .controls { gap: 0.3rem }
@@ -73,6 +91,6 @@
 }
 
 /* The tools keep their words and lose their pictures, so that the buttons fit on one line. */
-@media (max-width: 30rem), (max-width: 48rem) and (max-height: 32rem) {
+@media (max-width: 30rem), (max-width: 48rem) and (orientation: landscape) {
   .tools svg, .controls .primary svg { display: none }
 }
