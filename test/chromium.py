@@ -55,6 +55,10 @@ class Page:
         self.send("Emulation.setDeviceMetricsOverride",
                   width=width, height=height, deviceScaleFactor=1, mobile=False)
 
+    def set_text_size(self, pixels):
+        """Changes the browser's own setting, which media queries follow as well as the page."""
+        self.send("Page.setFontSizes", fontSizes={"standard": pixels})
+
     def open(self, width, height, motion):
         """Loads the page as a new visitor, with `motion` as their prefers-reduced-motion."""
         self.send("Page.navigate", url="about:blank")
