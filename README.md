@@ -6,7 +6,7 @@ It's written in Stet, whose pages are experimental, and has been tried only in C
 
     stet run --watch       # serves it at http://127.0.0.1:8080
     stet test              # runs the tests, some of which need Chromium
-    stet test --scripts    # also checks the animations, rings, sound, selecting a code and hints' waits, which needs Python 3.10
+    stet test --scripts    # also checks the animations, rings, sound, selecting a code, hints' waits, wide windows and large text, which needs Python 3.10
     stet prove             # proves the claims
     stet release           # writes the site to site/dist
 
@@ -63,6 +63,7 @@ It's written in Stet, whose pages are experimental, and has been tried only in C
 
 - In a window that's wider than it's tall, and at least 640 × 360, the census is beside the board. The whole board, census, advice, buttons and any code are in view without scrolling, whichever tool is chosen. That's with the browser's usual text size of 16 pixels.
 - Upright phones and smaller windows may scroll, and so may any window with larger text.
+- At 390 pixels wide, with text of up to 32 pixels, every word and button lies within the screen's width, and no words overlap. The page scrolls down instead. Only the parade's names cross the edges, as they march on and off. For someone who asks for less motion, the marchers stand in rows on a narrow screen.
 
 ### Saves
 
@@ -140,6 +141,7 @@ The dealer and the search for the nearest solution aren't proved. The search tha
 - That a tab that has missed a save asks, shows and saves what one that heard it does, and that each puzzle whose work goes has had its own question. The ways to choose a puzzle are tried against another tab's puzzle that's untouched, turned, pinned or won.
 - Everything on the screen, including the stars and the figures beside the census. One test works those figures out again from where the heads and bodies are drawn, and another reads each hint back from its marks. Others cover the mouse, touch, keys that are pressed or held, interrupted drags, damaged and older saves, two tabs, small windows, and every puzzle size on a phone either way up.
 - That a wide window shows the whole game, in test/sideways.py. It tries every stop, each fresh size and each tool, in the windows on either side of each of the style sheets' breakpoints. Only one set of fonts has been tried.
+- That large text fits a phone, in test/large_text.py. It measures each word and button on the page, in its panels and questions and in the parade, at five text sizes.
 - That creatures open their eyes, blink, stretch and march off, and keep still for someone who asks for less motion. Page tests hold animations still, so test/motion.py measures them on the built site.
 - That a stray's ring is red and dashed and a wanted creature's green, that a move makes a tone only while the sound is on, and that one click selects a whole code, in test/senses.py. That each animal's head and body have a detail of their own, such as the goat's horns.
 

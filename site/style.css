@@ -18,6 +18,9 @@
   --green: #2c7340;
   --paper: #fffaf0;
   --radius: 12px;
+  /* These grow with the text, but only as far as a phone has room for. */
+  --button-size: min(2.6rem, 19vw);
+  --gutter: min(0.6rem, 3vw);
   --font-size: 16px;
   --font-heading: "Iowan Old Style", "Palatino Linotype", Palatino, Georgia, "DejaVu Serif", serif;
 }

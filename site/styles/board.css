@@ -110,7 +110,7 @@
   display: grid;
   place-items: center;
   color: #fff;
-  font: italic 700 clamp(2.6rem, 9vw, 6rem) var(--font-heading);
+  font: italic 700 clamp(42px, 9vw, 96px) var(--font-heading);
   -webkit-text-stroke: 0.16em var(--dark-red);
   paint-order: stroke;
   opacity: 0;

@@ -31,8 +31,10 @@
 
 .census header {
   display: flex;
+  flex-wrap: wrap;
   align-items: baseline;
   justify-content: space-between;
+  column-gap: 0.5rem;
   padding-bottom: 0.3rem;
   border-bottom: 2px solid var(--ink);
 }

@@ -1,5 +1,5 @@
 .page button:not(.plain) {
-  min-height: 2.6rem;
+  min-height: var(--button-size);
   border: 2px solid var(--ink);
   border-radius: 999px;
   color: var(--ink);
@@ -42,4 +42,4 @@
 .page button:not(.plain).hint-button:hover { background: #ffc41f }
 
 .text-link { display: inline; color: var(--dark-red); font-weight: 700; text-decoration: underline }
-.page button.round { flex: none; width: 2.6rem; padding: 0 }
+.page button.round { flex: none; width: var(--button-size); padding: 0 }

@@ -1,12 +1,13 @@
 /* On a narrow screen the census goes above the board, where both can be seen at once. */
 @media (max-width: 56rem) and (orientation: portrait), (max-width: 39.99rem) {
-  .masthead { padding: 0.6rem 0.6rem 0.2rem }
-  .table { grid-template-columns: minmax(0, 1fr); align-content: start; gap: 0.7rem; padding: 0.4rem 0.6rem 0.6rem }
+  .masthead { flex-wrap: wrap; padding: 0.6rem var(--gutter) 0.2rem }
+  .masthead h1 { flex: 1 1 min-content }
+  .table { grid-template-columns: minmax(0, 1fr); align-content: start; gap: 0.7rem; padding: 0.4rem var(--gutter) 0.6rem }
   .cloth-mat { --tile: clamp(80px, (100dvh - var(--all-but-tiles, 525px)) / var(--rows), 300px) }
   .play-area { grid-template: "board" "advice" minmax(2.6rem, auto) "controls" "slides" 2.6rem / minmax(0, 1fr); row-gap: 0.45rem }
-  .slides { gap: 0.6rem; margin: 0 }
+  .slides { gap: var(--gutter); margin: 0 }
 
-  .notebook { order: -1; gap: 0.3rem; padding: 0.55rem 0.75rem 0.3rem }
+  .notebook { order: -1; gap: 0.3rem; padding: 0.55rem calc(1.25 * var(--gutter)) 0.3rem }
   .notebook hgroup { display: flex; flex-wrap: wrap; align-items: baseline; justify-content: space-between }
   .notebook h2 { order: -1; font-size: 1.1rem }
   .story { width: 100%; font-size: 0.82rem }
@@ -15,7 +16,8 @@
   .table:has(#spot-8) .story:not(:has(button)) { display: none }
   .table:has(#spot-8):not(:has(.story button)) { --all-but-tiles: 480px }
 
-  .census ul { grid-template-columns: 1fr 1fr; column-gap: 0.6rem }
+  /* The census has two columns, or one if the text is too large for that. */
+  .census ul { grid-template-columns: repeat(auto-fit, minmax(max(7.5rem, 40%), 1fr)); column-gap: 0.6rem }
   .entry { gap: 0.3rem; min-height: 3.2rem; padding: 0 }
   .census li { border: none }
   .census .tip { display: none }
@@ -26,6 +28,12 @@
   .mark { width: 1.7rem; height: 1.7rem; font-size: 0.68rem }
   .advice { font-size: 0.85rem }
   .street { --slots: max(var(--marchers), 4) }
+
+  /* Marchers who keep still stand in rows, since they'd never come into view. */
+  @media (prefers-reduced-motion: reduce) {
+    .street { flex-wrap: wrap; height: auto; background-size: 100% var(--height) }
+    .street li { display: grid; align-content: end; height: var(--height) }
+  }
 }
 
 /* The words say all that the marks do, and on the narrowest phones they need the room. */
@@ -78,12 +86,12 @@
 /* These buttons keep their words for screen readers. Those below the board run out of room first. */
 @media (max-width: 72rem) {
   .controls .label { position: absolute; width: 1px; height: 1px; overflow: hidden; clip-path: inset(50%) }
-  .page .controls button:has(> .label) { width: 2.6rem; padding: 0 }
+  .page .controls button:has(> .label) { width: var(--button-size); padding: 0 }
 }
 
 @media (max-width: 46rem), (max-height: 40rem), (max-width: 60rem) and (orientation: landscape) {
   .label { position: absolute; width: 1px; height: 1px; overflow: hidden; clip-path: inset(50%) }
-  .page button:has(> .label) { width: 2.6rem; padding: 0 }
+  .page button:has(> .label) { width: var(--button-size); padding: 0 }
   .masthead nav, .controls { gap: 0.3rem }
   .page .controls button { font-size: 0.85rem }
   .page .controls button:not(:has(> .label)) { padding-inline: 0.5rem }

@@ -1,7 +1,7 @@
 dialog.panel {
   width: min(58rem, 100vw - 1rem);
   max-width: none;
-  padding: clamp(0.9rem, 3vw, 1.6rem);
+  padding: clamp(1.5 * var(--gutter), 3vw, 1.6rem);
   border: 2px solid var(--ink);
   border-radius: 20px;
   color: var(--ink);
@@ -9,7 +9,7 @@ dialog.panel {
 }
 
 .panel > header { display: flex; flex-wrap: nowrap; align-items: start; justify-content: space-between; gap: 1rem }
-.panel h2 { font-size: 1.7rem }
+.panel h2 { font-size: min(1.7rem, 11vw) }
 .panel hgroup p { color: var(--soft-ink) }
 .panel h3 { margin-top: 1.2rem }
 
@@ -28,10 +28,10 @@ dialog.panel {
   display: flex;
   align-items: center;
   justify-content: start;
-  gap: 0.7rem;
+  gap: min(0.7rem, 3.5vw);
   width: 100%;
   min-height: 4.2rem;
-  padding: 0.35rem 0.8rem;
+  padding: 0.35rem min(0.8rem, 4vw);
   border: 2px solid #e2c795;
   border-radius: 14px;
   background: #fdf0d2;
@@ -40,12 +40,12 @@ dialog.panel {
 
 .stop.counted { border-color: #8cc896; background: #def3d8 }
 .stop:hover, .stop[aria-current="true"] { border-color: var(--ink) }
-.stop .portrait { flex: none; width: 2.9rem; height: 4.2rem }
+.stop .portrait { flex: none; width: min(2.9rem, 15vw); height: 4.2rem }
 .stop span { display: grid }
 .stop small { color: var(--soft-ink); font-size: 0.85rem }
-.fresh .stop > svg { width: 2.9rem; height: 1.7rem; color: #2c83c4 }
+.fresh .stop > svg { width: min(2.9rem, 15vw); height: 1.7rem; color: #2c83c4 }
 .stop .star { margin-inline-start: auto }
-.star svg { width: 1.5rem; height: 1.5rem; fill: #ffc93c }
+.star svg { width: min(1.5rem, 8vw); height: 1.5rem; fill: #ffc93c }
 
 .code-box { display: grid; grid-template-columns: minmax(0, 18rem) auto; justify-content: start; gap: 0.4rem 0.6rem; margin-top: 1.2rem }
 .code-box input { min-height: 2.6rem; font-family: ui-monospace, monospace }

@@ -37,11 +37,12 @@ dialog.parade > * { margin-block: 0 }
 
 /* Each marcher goes round a loop that's at least as wide as the window, a slot behind the last. */
 .street {
-  --width: clamp(96px, min(15vw, 22vh), 180px);
+  --width: clamp(6rem, min(15vw, 22vh), 180px);
+  --height: calc(var(--width) * 1.34 + 3.6rem);
   --slots: max(var(--marchers), 7);
   --lap: calc(var(--slots) * 2.2s);
   position: relative;
-  height: calc(var(--width) * 1.34 + 3.6rem);
+  height: var(--height);
   padding: 0;
   overflow: hidden;
   list-style: none;
@@ -60,7 +61,7 @@ dialog.parade > * { margin-block: 0 }
 
 .street svg { display: block; overflow: visible }
 
-.street .name { display: flex; justify-content: center; width: 82%; line-height: 1.15; white-space: nowrap }
+.street .name { display: flex; justify-content: center; width: max(82%, 5.75rem); line-height: 1.15; text-align: center }
 .street b { font-family: var(--font-heading); font-size: clamp(0.75rem, 1.3vw, 1rem) }
 .street small { font-size: clamp(0.65rem, 1.1vw, 0.8rem); color: var(--ink) }
 
