@@ -10,11 +10,6 @@ It's written in Stet, whose pages are experimental, and has been tried only in C
     stet prove             # proves the claims
     stet release           # writes the site to site/dist
 
-## Questions for the owner
-
-- **Should a code ask before it replaces a puzzle that has work on it?** The ticket says that Open puts the puzzle on the table. But only one fresh puzzle of each size is kept, and the player's moves and pins go only if they say so. So in that one case, Open asks first.
-- **Do leading zeros count toward a seed's nine digits?** They "make no difference", so here they don't, and `sneeze-0482637352` opens `sneeze-482637352`.
-
 ## Playing
 
 - Tap a tile to turn it, or right-click to turn it back. Drag it onto another to swap them, or choose **Swap** and tap the two.
@@ -34,6 +29,7 @@ It's written in Stet, whose pages are experimental, and has been tried only in C
 ### Pins and slides
 
 - A pinned tile can't be turned or swapped. The advice says why, and nothing else changes: a hint stays, and so does a tile that's been picked up. Only a slide moves a pinned tile, apart from Undo, Redo and Start over.
+- Dragging a loose tile ends a pick, though, even if the drop is refused.
 - Pinning and unpinning aren't moves and cost no star, but each is a step for Undo and Redo. Start over takes every pin out. A won board has no pins and takes none.
 - A slide carries every pinned tile one spot, with its pin. In each row, or each column for up and down, the loose tiles fill the remaining spots in their old order. It never loses, doubles or turns a tile, or changes what pinned neighbors make.
 - A slide is one move, and can win. It's refused, with the reason, if nothing is pinned or a pinned tile would leave the board.
@@ -46,7 +42,7 @@ It's written in Stet, whose pages are experimental, and has been tried only in C
 - If it finds none, the hint marks pins to take out, and **Do it** takes them all out in one step, which is one hint and no move. The remaining pins fit a verified solution. It marks the fewest possible on boards of up to six tiles, and elsewhere as few as it can find.
 - The advice says "No winning board keeps all these pins" only if that's certain, and otherwise that it couldn't find one.
 - When a hint's tile reaches its place, by **Do it** or by the player's own turn or swap, it's pinned in that same step. No later hint marks that pin. Unpinning the tile frees it, and a slide makes its pin an ordinary one.
-- Whatever is pinned, following the hints wins, with at most one hint that takes pins out and at most two moves a tile.
+- Whatever is pinned, following the hints wins, with at most one hint that takes pins out and at most two moves a tile. That counts each turn as **Do it** makes it, as one move however far it goes.
 - A hint that's showing ends with a slide, a pin changed by hand, Undo, Redo, Start over, a reload or a visit to another puzzle. Asking again counts as another.
 - Hints stay on a game's score through Undo, Start over and a reload, though Undo and Start over take moves off it. After a win, the next game begins with none, so a stop that was won with hints can still earn its star.
 
@@ -54,7 +50,7 @@ It's written in Stet, whose pages are experimental, and has been tried only in C
 
 - A fresh puzzle shows its code with its title: its size, a hyphen and its seed, as in `sneeze-482637352`, in small letters and with no leading zeros. The stops have none. On a phone, it takes the place of the words "Fresh puzzle".
 - The code that a puzzle shows always opens that same puzzle, with the same census and starting board. It carries none of the sender's play.
-- A seed has one to nine digits, 0 to 9. Capitals, leading zeros and spaces of any kind at either end make no difference.
+- A seed has one to nine digits, 0 to 9. Leading zeros don't count toward the nine, so `sneeze-0482637352` opens `sneeze-482637352`. Capitals, and spaces of any kind at either end, make no difference.
 - Anything else is refused, and changes no board and nothing that's saved. Puzzles stays open with the text in the box, and says so until the text is edited.
 - If the player has that very puzzle under way, it's taken up where they left it. Otherwise it begins on its starting board, and is a fresh puzzle like any other.
 - So it replaces any other fresh puzzle of its size. If that one is unfinished and has moves or pins on it, **Open** asks first, as **Deal another** does. Saying no changes nothing, and Puzzles stays open with the code in the box.

@@ -1,8 +1,8 @@
 // Pinning tiles on the page. Spots are numbered from 0 here, and from 1 in the ticket's cases.
 import test_tabs { css, open_tab, wait }
 import ./player {
-  advice, choose, is_at_start, is_swapped, open_at, pin, pins_on, open_with, score_so_far, spot,
-  tile_label,
+  advice, choose, is_at_start, is_swapped, open_at, pieces_on, pin, pins_on, open_with,
+  score_so_far, spot, tile_label,
 }
 import ./progress { Bookmark, Progress }
 import ./rules/layout { Piece, Turns }
@@ -166,4 +166,15 @@ test "Deal another asks about a board that has only pins on it, until they're ta
   pin(tab, [3])
   tab.click("Deal another")
   expect tile_label(tab, 0) != first
+}
+
+test "dragging a loose tile ends a pick, even if the drop is refused" {
+  tab = open_at(:stop(:bakery))
+  pin(tab, [3])
+  before = pieces_on(tab)
+  tab.press_in(spot(0), "s")
+  expect tab.count(css(".picked")) == 1
+  tab.drag(spot(each(0, 1)), spot(3))
+  expect advice(tab).contains("row 2, column 1 is pinned") and pieces_on(tab) == before
+  expect tab.count(css(".picked")) == 0
 }
