@@ -137,7 +137,6 @@ fn Trial.fill(edit self, set: TileSet, checks: [Check], next: Size, spot: Int) -
     if @is_used[tile] { continue }
     @is_used[tile] = true
     for turns in 0..4 {
-      invariant @may_give_up == old @may_give_up and @allowance == old @allowance
       invariant @is_used == (old @is_used).with_item_at(tile, true)
         and @pieces.with_item_at(spot, none) == old @pieces
       invariant every goal: Layout {

@@ -76,10 +76,6 @@ pub fn Layout.moves(self) -> List<Move> {
   }
 
   for one in 0..@size() {
-    invariant every move: Move {
-      moves.has(move) == (@allows(move) and not (move is :swap(at, _) and at >= one))
-    }
-
     for other in 0..@size() {
       invariant every move: Move {
         moves.has(move)
