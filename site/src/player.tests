@@ -11,7 +11,9 @@ pub fn open_with(progress: Progress, browser: Str = "tab") -> BrowserTab {
   tab
 }
 
-pub fn open_at(choice: Choice, browser: Str = "tab") -> BrowserTab { open_with(Progress { current: choice }, browser: browser) }
+pub fn open_at(choice: Choice, browser: Str = "tab") -> BrowserTab {
+  open_with(Progress { current: choice }, browser: browser)
+}
 
 pub fn spot(number: Int) -> Text { css("#spot-{number}") }
 

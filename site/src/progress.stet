@@ -178,9 +178,13 @@ pub fn Progress.unfinished(self, strength: Strength) -> Choice? {
 // The fresh puzzle of this strength that has moves or pins on it, and isn't yet won.
 pub fn Progress.worked_on(self, strength: Strength) -> Choice? {
   claim (result is not none) == any mark in @bookmarks { mark.is_begun(strength) }
-  claim if result is some(choice) { any mark in @bookmarks { mark.choice == choice and mark.is_begun(strength) } }
+  claim if result is some(choice) {
+    any mark in @bookmarks { mark.choice == choice and mark.is_begun(strength) }
+  }
 
-  @bookmarks.first_where(mark => share_a_place(mark.choice, :fresh(strength, 0)) and mark.has_work())?.choice
+  @bookmarks.first_where(
+    mark => share_a_place(mark.choice, :fresh(strength, 0)) and mark.has_work()
+  )?.choice
 }
 
 // The other puzzle that saving this one would replace, if it has moves or pins and isn't yet won.
