@@ -1,7 +1,7 @@
 import test_tabs { BrowserTab, css, open_tab, wait }
 import ./choices { Choice, Strength }
 import ./levels { Level }
-import ./player { follow_hints, open_at, pin, spot }
+import ./player { every_spot, follow_hints, open_at, pin, spot }
 
 with test_tabs
 
@@ -45,7 +45,7 @@ test "on a phone, either way up, the board, the advice and the buttons stay in v
       0 => {}
       1 => tab.click("Pin")
       2 => {
-        pin(tab, List.filled_by(tab.count(css(".tile")), number => number))
+        pin(tab, every_spot(tab))
         tab.press("h")
       }
       3 => tab.press_in(spot(0), "r")

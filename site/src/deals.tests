@@ -5,7 +5,7 @@ import crc { crc32 }
 import test_tabs { css, open_blank_tab }
 import ./choices { Choice, Strength }
 import ./levels { Level }
-import ./player { choose, pins_on, tile_label }
+import ./player { choose, listed_scores, pins_on, tile_label }
 import ./rules/animals { Half, body, head }
 import ./rules/layout { in_order }
 
@@ -92,7 +92,7 @@ test "a save from the first version opens on the same tiles, with its score" wit
 
   tab.click("Puzzles")
   expect tab.texts(css(".counted b")) == ["1. The Garden Gate"]
-  expect tab.texts(css(".counted small")) == ["1 move, no hints"] and tab.count(css(".star")) == 1
+  expect listed_scores(tab) == ["1 move, no hints"] and tab.count(css(".star")) == 1
 }
 
 // The page saved this after hints had placed the top row, and the player had turned its third tile.

@@ -1,7 +1,7 @@
 // These work the census and the hints out again from nothing but where things are on the screen.
 import test_tabs { BoundingBox, BrowserTab, css, open_tab }
 import ./levels { Level }
-import ./player { census_lines, follow_hints, open_at, spot, tile_label }
+import ./player { advice, census_lines, follow_hints, is_won, open_at, spot, tile_label }
 import ./rules/animals { Animal }
 
 with test_tabs
@@ -121,11 +121,11 @@ test "every hint is drawn on the tiles that its words name" {
   }
 
   var said = ""
-  while not tab.is_visible("The census is complete.") {
+  while not is_won(tab) {
     if tab.is_visible("Do it") {
-      advice = tab.texts(css(".advice"))[0]
-      expect hint_on_screen(tab, level) == advice
-      said.add(advice)
+      words = advice(tab)
+      expect hint_on_screen(tab, level) == words
+      said.add(words)
     }
 
     tab.press("h")

@@ -1,9 +1,7 @@
-// Hints on a board that has pins. Spots are numbered from 0 here, and from 1 in the ticket's cases.
+// Hints on a board that has pins.
 import test_tabs { BrowserTab, css, open_tab }
 import ./levels { Level }
-import ./player {
-  advice, is_at_start, open_at, pieces_on, pin, pins_on, saved_progress, score_so_far, spot,
-}
+import ./player { advice, is_at_start, is_won, open_at, pieces_on, pin, pins_on, saved_progress, score_so_far, spot }
 
 with test_tabs
 
@@ -24,7 +22,7 @@ fn marked(tab: BrowserTab, level: Level) -> List<Int> {
 // Follows the hints to a win. No pin comes out on the way, and no pinned tile moves.
 fn win_around_pins(tab: BrowserTab) {
   (pinned, began, moves) = (pins_on(tab), pieces_on(tab), score_so_far(tab).0)
-  while advice(tab) != "The census is complete." {
+  while not is_won(tab) {
     expect not advice(tab).contains("Take out")
     tab.press("h")
     now = pieces_on(tab)
@@ -49,7 +47,7 @@ test "a hint marks a pin that can't win, and taking it out is a hint but no move
   tab.click("Hint")
   expect advice(tab) == "Turn the tile at row 1, column 2 three times."
   tab.click("Do it")
-  expect advice(tab) == "The census is complete." and score_so_far(tab) == (1, 2)
+  expect is_won(tab) and score_so_far(tab) == (1, 2)
 }
 
 test "hints keep a pinned tile that the nearest solution would move" {

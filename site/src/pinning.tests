@@ -1,9 +1,6 @@
-// Pinning tiles on the page. Spots are numbered from 0 here, and from 1 in the ticket's cases.
+// Pinning tiles on the page.
 import test_tabs { css, open_tab, wait }
-import ./player {
-  advice, choose, is_at_start, is_swapped, open_at, pieces_on, pin, pins_on, open_with,
-  score_so_far, spot, tile_label,
-}
+import ./player { advice, choose, every_spot, is_at_start, is_swapped, is_won, listed_scores, open_at, open_with, pieces_on, pin, pins_on, score_so_far, spot, tile_label }
 import ./progress { Bookmark, Progress }
 import ./rules/layout { Piece, Turns }
 
@@ -29,9 +26,9 @@ test "a pinned tile refuses R, a right click and a drag either way, and costs no
   }
 
   tab.press_in(spot(1), "shift+r")
-  expect advice(tab) == "The census is complete."
+  expect is_won(tab)
   tab.click("Puzzles")
-  expect tab.texts(css(".counted small")) == ["1 move, no hints"] and tab.count(css(".star")) == 1
+  expect listed_scores(tab) == ["1 move, no hints"] and tab.count(css(".star")) == 1
 }
 
 test "a tap, Enter, Shift+R and S are refused too, and leave the hint and Undo as they were" {
@@ -102,7 +99,7 @@ test "a won board shows no pins and takes none" {
   pin(tab, [1])
   tab.click("Pin")
   tab.click(spot(0))
-  expect pins_on(tab).is_empty() and advice(tab) == "The census is complete."
+  expect pins_on(tab).is_empty() and is_won(tab)
 }
 
 test "a pin is large enough to see on a phone, and covers no animal" {
@@ -110,7 +107,7 @@ test "a pin is large enough to see on a phone, and covers no animal" {
   tab = open_at(:stop(:green))
   tab.set_reduced_motion(true)
   tab.resize(390, 800)
-  pin(tab, List.filled_by(12, number => number))
+  pin(tab, every_spot(tab))
   halves = tab.bounding_boxes(css(".board .half"))
   pins = tab.bounding_boxes(css(".board .pin"))
   expect pins.size == 12 and halves.size == 48

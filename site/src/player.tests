@@ -1,4 +1,4 @@
-// What the page tests share.
+// What the page tests share. They number the spots from 0, in reading order.
 import json
 import test_tabs { BrowserTab, css, open_blank_tab }
 import ./choices { Choice }
@@ -17,7 +17,15 @@ pub fn open_at(choice: Choice, browser: Str = "tab") -> BrowserTab {
 
 pub fn spot(number: Int) -> Text { css("#spot-{number}") }
 
+pub fn every_spot(tab: BrowserTab) -> List<Int> {
+  List.filled_by(tab.count(css(".tile")), number => number)
+}
+
 pub fn tile_label(tab: BrowserTab, number: Int) -> Text { tab.name_of(spot(number)) }
+
+pub fn tile_labels(tab: BrowserTab) -> List<Text> {
+  every_spot(tab).map(number => tile_label(tab, number))
+}
 
 // Each line of the census, as in "2 owl-headed pigs: 1 to find".
 pub fn census_lines(tab: BrowserTab) -> List<Text> {
@@ -37,7 +45,7 @@ pub fn is_swapped(tab: BrowserTab) -> Bool {
 }
 
 pub fn follow_hints(tab: BrowserTab) {
-  while not tab.is_visible("The census is complete.") { tab.press("h") }
+  while not is_won(tab) { tab.press("h") }
 }
 
 pub fn choose(tab: BrowserTab, title: Str) {
@@ -57,7 +65,19 @@ pub fn saved_progress(tab: BrowserTab) -> Progress {
 
 pub fn shown_code(tab: BrowserTab) -> Text? { tab.texts(css(".puzzle-code")).first() }
 
-pub fn advice(tab: BrowserTab) -> Text { tab.texts(css(".advice"))[0] }
+pub fn advice(tab: BrowserTab) -> Text { only_text(tab, ".advice") }
+
+pub fn is_won(tab: BrowserTab) -> Bool { advice(tab) == "The census is complete." }
+
+pub fn parade_score(tab: BrowserTab) -> Text { only_text(tab, ".parade hgroup p") }
+
+// The best score of each stop that's been won. Puzzles has to be open.
+pub fn listed_scores(tab: BrowserTab) -> List<Text> { tab.texts(css(".counted small")) }
+
+fn only_text(tab: BrowserTab, selector: Str) -> Text {
+  [text] = tab.texts(css(selector)) else panic("there should be one {selector}")
+  text
+}
 
 pub fn pin(tab: BrowserTab, numbers: [Int]) {
   for number in numbers { tab.press_in(spot(number), "p") }
@@ -65,7 +85,7 @@ pub fn pin(tab: BrowserTab, numbers: [Int]) {
 
 // The spots that show a pin, which have to be the ones whose labels say so.
 pub fn pins_on(tab: BrowserTab) -> List<Int> {
-  spots = List.filled_by(tab.count(css(".tile")), number => number)
+  spots = every_spot(tab)
   drawn = spots.filter(number => tab.count(css("#spot-{number}.pinned .pin")) == 1)
   expect drawn == spots.filter(number => tile_label(tab, number).contains("pinned"))
   drawn

@@ -2,7 +2,7 @@
 // none of the game's code, and knows only the tiles that the page shows when they're dealt.
 import test_tabs { BrowserTab, css, open_tab }
 import ./levels { Level }
-import ./player { advice, choose, saved_progress, spot }
+import ./player { advice, choose, is_won, pin, saved_progress, spot }
 import ./rules/layout { Piece }
 
 with test_tabs

@@ -1,8 +1,6 @@
-// Sliding on the page. Spots are numbered from 0 here, and from 1 in the ticket's cases.
+// Sliding on the page.
 import test_tabs { css, open_tab, wait }
-import ./player {
-  advice, open_at, pieces_on, pin, pins_on, score_so_far, spot, tile_label, unturned,
-}
+import ./player { advice, is_won, open_at, parade_score, pieces_on, pin, pins_on, score_so_far, spot, tile_label, unturned }
 
 with test_tabs
 
@@ -14,9 +12,9 @@ test "a slide can win, and leaves no pin" {
   expect pieces_on(tab) == [(1, 1), (0, 2)] and tile_label(tab, 0).contains("(owl-headed pig)")
   expect pins_on(tab).is_empty()
   tab.press("shift+left")
-  expect advice(tab) == "The census is complete."
+  expect is_won(tab)
   wait(2s)
-  expect tab.texts(css(".parade hgroup p")) == ["4 moves, no hints"]
+  expect parade_score(tab) == "4 moves, no hints"
 }
 
 test "a patch slides as one move, stops at the rim, and comes back with Undo" {

@@ -1,7 +1,7 @@
 // Two tabs with the same puzzle on the table.
 import json
 import test_tabs { css, open_tab }
-import ./player { choose, is_swapped, open_at, saved_progress, spot, tile_label }
+import ./player { choose, is_swapped, listed_scores, open_at, saved_progress, score_so_far, spot, tile_label }
 import ./progress { Bookmark, Progress }
 import ./rules/layout { Piece }
 
@@ -15,7 +15,7 @@ test "a move in a tab that was left open doesn't erase the moves made in another
   second.press_in(spot(5), "r")
   first.reload()
   expect tile_label(first, 0) == turned
-  expect saved_progress(first).bookmarks.map(mark => mark.moves) == [4]
+  expect score_so_far(first) == (4, 0) and saved_progress(first).bookmarks.size == 1
 }
 
 test "a hint that's taken in one tab costs the star in another" {
@@ -24,7 +24,7 @@ test "a hint that's taken in one tab costs the star in another" {
   first.click("Hint")
   second.press_in(spot(1), "shift+r")
   second.click("Puzzles")
-  expect second.texts(css(".counted small")) == ["1 move, 1 hint"]
+  expect listed_scores(second) == ["1 move, 1 hint"]
   expect second.count(css(".star")) == 0
 }
 
@@ -58,5 +58,5 @@ test "a tab that missed the other's save takes it up at its next move, and goes 
   tab.press_in(spot(0), "r")
   expect is_swapped(tab) and saved_progress(tab).bookmarks == [bookmark]
   tab.press_in(spot(0), "r")
-  expect saved_progress(tab).bookmarks.map(mark => mark.moves) == [2]
+  expect score_so_far(tab) == (2, 0) and saved_progress(tab).bookmarks.size == 1
 }

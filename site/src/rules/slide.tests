@@ -2,7 +2,7 @@ import /site/src/levels { Level }
 import ./game { Game }
 import ./layout { Piece }
 
-// The ticket's words, a line at a time. Each spot has its piece, and whether that's pinned.
+// README.md's rule, a line at a time. Each spot has its piece, and whether that's pinned.
 fn plain_slide(columns: Int, board: [(Piece, Bool)], side: Side) -> List<(Piece, Bool)>? {
   if not board.any(one => one.1) { return none }
   is_across = side is :left | :right

@@ -1,5 +1,5 @@
 import test_tabs { css, open_tab }
-import /site/src/player { census_lines, open_at, spot }
+import /site/src/player { advice, census_lines, open_at, spot }
 
 with test_tabs
 
@@ -33,7 +33,7 @@ test "a line picks out its own heads and bodies, until it's tapped again or the 
   tab = open_tab("/")
   line = css(".entry", showing: "1 owl-headed pig")
   tab.click(line)
-  expect tab.texts(css(".advice")) == ["Showing owl heads and pig bodies."]
+  expect advice(tab) == "Showing owl heads and pig bodies."
   expect tab.count(css(".rim:not(.dimmed)")) == 4
   expect tab.count(css(".rim:not(.dimmed) .head.owl, .rim:not(.dimmed) .body.pig")) == 4
   if each(true, false) { tab.click(line) } else { tab.right_click(spot(1)) }

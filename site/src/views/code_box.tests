@@ -1,9 +1,6 @@
 import json
 import test_tabs { BrowserTab, css, open_tab, role }
-import /site/src/player {
-  choose, follow_hints, is_at_start, open_at, open_code, pin, pins_on, saved_progress, score_so_far,
-  shown_code, spot, tile_label,
-}
+import /site/src/player { choose, follow_hints, is_at_start, is_won, open_at, open_code, pin, pins_on, saved_progress, score_so_far, shown_code, spot, tile_labels }
 import /site/src/progress { Progress }
 
 with test_tabs
@@ -11,10 +8,6 @@ with test_tabs
 const refusal = "That isn't a puzzle code. They look like sneeze-482637352."
 
 fn wishes(tab: BrowserTab) -> List<Text> { tab.texts(css(".entry b")) }
-
-fn tiles(tab: BrowserTab) -> List<Text> {
-  List.filled_by(tab.count(css(".tile")), number => tile_label(tab, number))
-}
 
 test "a code closes Puzzles and puts its puzzle on the table, where a reload leaves it" {
   tab = open_tab("/")
@@ -41,17 +34,17 @@ test "Enter opens an untidy code, whose win fills the field guide, and then it s
   tab.press_in("Puzzle code", "enter")
   expect tab.count(role(:dialog)) == 0 and shown_code(tab) == "sniffle-7"
   expect wishes(tab)[..2] == ["2 fish-headed goats", "1 cat-headed fish"]
-  start = tiles(tab)
+  start = tile_labels(tab)
 
   for number in [0, 1] { tab.press_in(spot(number), "s") }
-  expect tab.is_visible("The census is complete.") and score_so_far(tab) == (1, 0)
+  expect is_won(tab) and score_so_far(tab) == (1, 0)
   tab.click("Field guide")
   expect tab.texts(css(".guide li:not(.unseen) small")).sorted()
     == ["cat-headed fish", "fish-headed goat"]
   tab.click("Close")
 
   open_code(tab, "sniffle-7")
-  expect tiles(tab) == start and tab.is_visible("1 of 3 found") and score_so_far(tab) == (0, 0)
+  expect tile_labels(tab) == start and tab.is_visible("1 of 3 found") and score_so_far(tab) == (0, 0)
 }
 
 test "the largest seed opens" {
@@ -64,10 +57,10 @@ test "the largest seed opens" {
 test "the code of a puzzle that's under way takes it up where it was left, with no question" {
   tab = open_tab("/")
   open_code(tab, "sniffle-0")
-  start = tiles(tab)
+  start = tile_labels(tab)
   tab.press_in(spot(0), "r")
   pin(tab, [3])
-  left = tiles(tab)
+  left = tile_labels(tab)
   if each(true, false) {
     choose(tab, "The Bakery")
     expect shown_code(tab) is none
@@ -75,7 +68,7 @@ test "the code of a puzzle that's under way takes it up where it was left, with 
 
   open_code(tab, "sniffle-0")
   expect tab.count(css("dialog")) == 0
-  expect tiles(tab) == left and left[0] != start[0]
+  expect tile_labels(tab) == left and left[0] != start[0]
   expect pins_on(tab) == [3] and score_so_far(tab) == (1, 0)
 }
 
@@ -103,7 +96,7 @@ test "neither a refusal nor the keys that are typed in the box touch a game that
   tab = open_at(:fresh(:sneeze, 5))
   tab.press_in(spot(0), "r")
   tab.click("Hint")
-  (left, saved) = (tiles(tab), saved_progress(tab))
+  (left, saved) = (tile_labels(tab), saved_progress(tab))
   tab.click("Puzzles")
   for key in ["h", "r", "s", "p", "shift+left", "ctrl+z", "enter"] {
     tab.press_in("Puzzle code", key)
@@ -111,27 +104,27 @@ test "neither a refusal nor the keys that are typed in the box touch a game that
 
   expect tab.is_visible(refusal)
   tab.click("Close")
-  expect tiles(tab) == left and saved_progress(tab) == saved
+  expect tile_labels(tab) == left and saved_progress(tab) == saved
   expect tab.is_enabled("Undo") and tab.is_enabled("Do it")
 }
 
 test "a code carries the puzzle to another browser, and none of the sender's play" {
   sender = open_tab("/")
   choose(sender, "A Hurricane")
-  (code, census, start) = (shown_code(sender) else "", wishes(sender), tiles(sender))
+  (code, census, start) = (shown_code(sender) else "", wishes(sender), tile_labels(sender))
   sender.press_in(spot(0), "r")
-  expect shown_code(sender) == code and tiles(sender) != start
+  expect shown_code(sender) == code and tile_labels(sender) != start
 
   friend = open_tab("/", browser: "friend")
   open_code(friend, code)
-  expect wishes(friend) == census and tiles(friend) == start and score_so_far(friend) == (0, 0)
+  expect wishes(friend) == census and tile_labels(friend) == start and score_so_far(friend) == (0, 0)
 }
 
 test "a code asks before it replaces a puzzle of its size that has moves or pins on it" {
   tab = open_at(:fresh(:sneeze, 5))
   tab.press_in(spot(0), each("r", "p"))
   if each(true, false) { choose(tab, "The Bakery") }
-  (left, saved) = (tiles(tab), saved_progress(tab))
+  (left, saved) = (tile_labels(tab), saved_progress(tab))
   open_code(tab, "sneeze-6")
   expect tab.is_visible("Give up the puzzle that's under way?")
   tab.click("Keep playing")
@@ -139,7 +132,7 @@ test "a code asks before it replaces a puzzle of its size that has moves or pins
   expect saved_progress(tab) == saved
 
   tab.click("Close")
-  expect tiles(tab) == left
+  expect tile_labels(tab) == left
   open_code(tab, "sneeze-6")
   tab.click("Give it up")
   expect tab.count(css("dialog")) == 0 and shown_code(tab) == "sneeze-6"
@@ -190,7 +183,7 @@ test "a code asks about work that another tab did while it was being typed" {
   second.click("Open")
   expect shown_code(first) == "sneeze-5"
   second.click("Give it up")
-  expect shown_code(first) == "sneeze-6" and tiles(first) == tiles(second)
+  expect shown_code(first) == "sneeze-6" and tile_labels(first) == tile_labels(second)
 }
 
 // What another browser saves once it has opened sneeze-5, and turned its first tile this often.
@@ -212,10 +205,10 @@ test "a code in a tab that missed another's save asks about that work, and then 
 
   tab.click("Open")
   tab.click("Give it up")
-  start = tiles(open_at(:fresh(:sneeze, 6), browser: "third"))
+  start = tile_labels(open_at(:fresh(:sneeze, 6), browser: "third"))
   for _ in 0..2 {
     expect tab.count(css("dialog")) == 0 and shown_code(tab) == "sneeze-6"
-    expect tiles(tab) == start and score_so_far(tab) == (0, 0)
+    expect tile_labels(tab) == start and score_so_far(tab) == (0, 0)
     tab.reload()
   }
 }

@@ -6,10 +6,10 @@ with test_tabs
 test "with the Swap tool, two taps swap two tiles" {
   tab = open_tab("/")
   tab.click("Swap")
-  expect tab.texts(css(".advice")) == ["Tap two tiles to swap them."]
+  expect player.advice(tab) == "Tap two tiles to swap them."
   tab.click(spot(0))
   expect is_at_start(tab) and tab.count(css("#spot-0.picked")) == 1
-  expect tab.texts(css(".advice")) == ["Now choose the tile to swap it with."]
+  expect player.advice(tab) == "Now choose the tile to swap it with."
   tab.click(spot(1))
   expect is_swapped(tab) and tab.count(css(".picked")) == 0
 }

@@ -1,5 +1,5 @@
 import test_tabs { css, open_tab }
-import /site/src/player { census_lines, is_at_start, open_at, saved_progress, spot }
+import /site/src/player { advice, census_lines, is_at_start, is_won, open_at, saved_progress, score_so_far, spot }
 
 test "a hint names its tiles by row and column" {
   shape = Shape { columns: 3, rows: 2 }
@@ -11,10 +11,10 @@ test "a hint marks a tile, and counts down as the player follows it" with test_t
   tab = open_tab("/")
   tab.click("Hint")
   expect is_at_start(tab)
-  expect tab.texts(css(".advice")) == ["Turn the tile at row 1, column 2 three times."]
+  expect advice(tab) == "Turn the tile at row 1, column 2 three times."
   expect tab.attribute(css(".hint-marker"), "transform") == "translate(300 100)"
   tab.click(spot(1))
-  expect tab.texts(css(".advice")) == ["Turn the tile at row 1, column 2 twice."]
+  expect advice(tab) == "Turn the tile at row 1, column 2 twice."
   for _ in 0..2 { tab.click(spot(1)) }
   expect census_lines(tab)[0] == "1 owl-headed pig: All present" and tab.count(css(".hint")) == 0
 }
@@ -53,36 +53,36 @@ test "a win by another way takes the hint off the board" with test_tabs {
   tab.click(spot(0))
   expect tab.count(css(".hint")) == 1
   tab.right_click(spot(1))
-  expect tab.is_visible("The census is complete.") and tab.count(css(".hint")) == 0
+  expect is_won(tab) and tab.count(css(".hint")) == 0
 }
 
 test "a hint that's been followed doesn't come back when its tile is moved again" with test_tabs {
   tab = open_at(:stop(:green))
   tab.click("Hint")
-  expect tab.texts(css(".advice")) == ["Swap row 3, column 4 with row 1, column 1."]
+  expect advice(tab) == "Swap row 3, column 4 with row 1, column 1."
   while tab.is_visible("Do it") { tab.click("Do it") }
   tab.press_in(spot(0), "p")
   tab.click(spot(0))
-  expect tab.count(css(".hint")) == 0 and saved_progress(tab).bookmarks[0].moves == 3
+  expect tab.count(css(".hint")) == 0 and score_so_far(tab) == (3, 1)
 }
 
 test "one hint pays for both the swap and the turn that see its tile into place" with test_tabs {
   tab = open_at(:stop(:green))
   tab.click("Hint")
-  expect tab.texts(css(".advice")) == ["Swap row 3, column 4 with row 1, column 1."]
+  expect advice(tab) == "Swap row 3, column 4 with row 1, column 1."
   tab.click("Do it")
-  expect tab.texts(css(".advice")) == ["Turn the tile at row 1, column 1 once."]
+  expect advice(tab) == "Turn the tile at row 1, column 1 once."
   tab.click("Do it")
-  expect saved_progress(tab).bookmarks.map(mark => (mark.moves, mark.hints)) == [(2, 1)]
+  expect score_so_far(tab) == (2, 1)
   tab.click("Hint")
-  expect saved_progress(tab).bookmarks.map(mark => (mark.moves, mark.hints)) == [(2, 2)]
+  expect score_so_far(tab) == (2, 2) and saved_progress(tab).bookmarks.size == 1
 }
 
 test "an Undo or a Redo with nothing to take back leaves the hint showing" with test_tabs {
   tab = open_tab("/")
   tab.click("Hint")
   tab.press(each("ctrl+z", "ctrl+shift+z"))
-  expect tab.texts(css(".advice")) == ["Turn the tile at row 1, column 2 three times."]
+  expect advice(tab) == "Turn the tile at row 1, column 2 three times."
 }
 
 test "a hint to take pins out says that they can't win only if that's certain" {

@@ -1,7 +1,5 @@
 import test_tabs { css, open_tab }
-import /site/src/player {
-  choose, is_at_start, is_swapped, open_at, saved_progress, spot, tile_label,
-}
+import /site/src/player { choose, is_at_start, is_swapped, open_at, saved_progress, score_so_far, spot, tile_label }
 import /site/src/progress { Progress }
 
 with test_tabs
@@ -62,7 +60,7 @@ test "holding H down takes one hint, and doesn't give the puzzle away" {
   tab.key_down("h")
   for _ in 0..10 { tab.key_repeat("h") }
   tab.key_up("h")
-  expect saved_progress(tab).bookmarks.map(mark => (mark.moves, mark.hints)) == [(0, 1)]
+  expect score_so_far(tab) == (0, 1) and saved_progress(tab).bookmarks.size == 1
 }
 
 // The board, the advice, the focus and the score, after these keys have been held in mid-game.

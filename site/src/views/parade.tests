@@ -1,6 +1,6 @@
 import test_tabs { css, open_tab, role, wait }
 import /site/src/choices { Strength }
-import /site/src/player { choose, follow_hints, is_at_start, open_at, spot, tile_label }
+import /site/src/player { choose, follow_hints, is_at_start, open_at, parade_score, spot, tile_label }
 
 with test_tabs
 
@@ -21,7 +21,7 @@ test "the parade gives the moves and hints, and leads to the next stop" {
   tab.click("Hint")
   for _ in 0..3 { tab.click(spot(1)) }
   wait(2s)
-  expect tab.texts(css(".parade hgroup p")) == ["3 moves, 1 hint"]
+  expect parade_score(tab) == "3 moves, 1 hint"
   tab.press("enter")
   expect tab.texts(css("h2")) == ["Pepper Lane"] and tab.is_disabled("Undo")
   expect tab.is_focused(spot(0))
@@ -32,7 +32,7 @@ test "a different layout with the same census wins too" {
   tab.click(spot(0))
   tab.right_click(spot(1))
   wait(2s)
-  expect tab.texts(css(".parade hgroup p")) == ["2 moves, no hints"]
+  expect parade_score(tab) == "2 moves, no hints"
 }
 
 test "a solved board can be looked at, but not changed" {
@@ -54,7 +54,7 @@ test "leaving before the parade calls it off, and a new game has no hints agains
   expect is_at_start(tab) and tab.count(css(".parade")) == 0
   tab.right_click(spot(1))
   wait(2s)
-  expect tab.texts(css(".parade hgroup p")) == ["1 move, no hints"]
+  expect parade_score(tab) == "1 move, no hints"
 }
 
 test "hints still count after starting over, or after a reload" {
@@ -65,7 +65,7 @@ test "hints still count after starting over, or after a reload" {
   tab.reload()
   tab.right_click(spot(1))
   wait(2s)
-  expect tab.texts(css(".parade hgroup p")) == ["1 move, 1 hint"]
+  expect parade_score(tab) == "1 move, 1 hint"
 }
 
 test "a fresh puzzle follows the last stop" {
