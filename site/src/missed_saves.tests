@@ -1,12 +1,67 @@
-// Choosing a puzzle in a tab that has missed another's save, as a frozen one can.
+// A tab that has missed another's save, as a frozen one can.
 import json
-import test_tabs { BrowserTab, css, wait }
+import test_tabs { BrowserTab, css, open_tab, wait }
 import ./choices { Choice }
-import ./player { choose, open_code, open_with, saved_progress, shown_code }
+import ./player {
+  choose, is_swapped, open_at, open_code, open_with, saved_progress, score_so_far, shown_code, spot,
+  tile_labels,
+}
 import ./progress { Bookmark, Progress }
 import ./rules/game { Game }
+import ./rules/layout { Piece }
 
 with test_tabs
+
+fn save_elsewhere(tab: BrowserTab, theirs: Progress, is_heard: Bool = false) {
+  tab.store(:local, "progress", json.encode(theirs), is_heard: is_heard)
+}
+
+test "a tab that missed the other's save takes it up at its next move, and goes on from there" {
+  tab = open_tab("/")
+  pieces = [Piece { tile: 1 }, Piece { tile: 0 }]
+  bookmark = Bookmark { choice: :stop(:gate), pieces, moves: 1, hints: 0, is_won: false }
+  save_elsewhere(tab, Progress { bookmarks: [bookmark] })
+  tab.press_in(spot(0), "r")
+  expect is_swapped(tab) and saved_progress(tab).bookmarks == [bookmark]
+  tab.press_in(spot(0), "r")
+  expect score_so_far(tab) == (2, 0) and saved_progress(tab).bookmarks.size == 1
+}
+
+// What another browser saves once it has opened sneeze-5, and turned its first tile this often.
+fn save_of_sneeze_5(turns: Int) -> Progress {
+  other = open_tab("/", browser: "other")
+  open_code(other, "sneeze-5")
+  for _ in 0..turns { other.press_in(spot(0), "r") }
+  saved_progress(other)
+}
+
+test "a code in a tab that missed another's save asks about that work, and then opens" {
+  theirs = save_of_sneeze_5(1)
+  tab = open_tab("/")
+  save_elsewhere(tab, theirs)
+  open_code(tab, "sneeze-6")
+  expect tab.is_visible("Give up the puzzle that's under way?")
+  tab.click("Keep playing")
+  expect tab.value("Puzzle code") == "sneeze-6" and saved_progress(tab) == theirs
+
+  tab.click("Open")
+  tab.click("Give it up")
+  start = tile_labels(open_at(:fresh(:sneeze, 6), browser: "third"))
+  for _ in 0..2 {
+    expect tab.count(css("dialog")) == 0 and shown_code(tab) == "sneeze-6"
+    expect tile_labels(tab) == start and score_so_far(tab) == (0, 0)
+    tab.reload()
+  }
+}
+
+test "it opens with no question if the save that it missed has no work on it" {
+  tab = open_tab("/")
+  save_elsewhere(tab, save_of_sneeze_5(0))
+  open_code(tab, "sneeze-6")
+  expect tab.count(css("dialog")) == 0 and shown_code(tab) == "sneeze-6"
+}
+
+// The rest compare a tab that missed a save with one that heard it.
 
 type Stage = dealt | turned | pinned | won
 
@@ -53,14 +108,9 @@ fn outcome(ours: Progress, theirs: Progress, way: Way, is_late: Bool, is_heard: 
     tab.click("See the board")
   }
 
-  if not is_late {
-    tab.store(:local, "progress", json.encode(theirs), is_heard: is_heard)
-  }
-
+  if not is_late { save_elsewhere(tab, theirs, is_heard: is_heard) }
   begin(tab, way)
-  if is_late {
-    tab.store(:local, "progress", json.encode(theirs), is_heard: is_heard)
-  }
+  if is_late { save_elsewhere(tab, theirs, is_heard: is_heard) }
 
   var questions = List<Text>()
   while tab.is_visible("Give it up") {
@@ -76,8 +126,8 @@ fn outcome(ours: Progress, theirs: Progress, way: Way, is_late: Bool, is_heard: 
 
   // Each puzzle whose work has gone had a question of its own, in which Deal another names it.
   boards = if is_late { ours.bookmarks + theirs.bookmarks } else { theirs.bookmarks }
-  begun = boards.filter(mark => not mark.is_won and (mark.moves > 0 or not mark.pinned.is_empty()))
-  lost = Set.of(begun.map(mark => mark.choice).filter(choice => saved.bookmark(choice) is none))
+  work = boards.filter(mark => not mark.is_won and (mark.moves > 0 or not mark.pinned.is_empty()))
+  lost = Set.of(work.map(mark => mark.choice).filter(choice => saved.bookmark(choice) is none))
   expect lost.size <= questions.size
   for choice in lost {
     if way == :deal_another and choice is :fresh(_, seed) {

@@ -1,9 +1,8 @@
-// Two tabs with the same puzzle on the table.
-import json
+// Two tabs that hear each other's saves. missed_saves.tests has those that don't.
 import test_tabs { css, open_tab }
-import ./player { choose, is_swapped, listed_scores, open_at, saved_progress, score_so_far, spot, tile_label }
-import ./progress { Bookmark, Progress }
-import ./rules/layout { Piece }
+import ./player {
+  choose, follow_hints, listed_scores, open_at, saved_progress, score_so_far, spot, tile_label,
+}
 
 with test_tabs
 
@@ -50,13 +49,14 @@ test "a save of some other puzzle leaves this tab's hint and its Undo alone" {
   expect first.is_enabled("Undo") and first.is_enabled("Do it")
 }
 
-test "a tab that missed the other's save takes it up at its next move, and goes on from there" {
-  tab = open_tab("/")
-  pieces = [Piece { tile: 1 }, Piece { tile: 0 }]
-  bookmark = Bookmark { choice: :stop(:gate), pieces, moves: 1, hints: 0, is_won: false }
-  tab.store(:local, "progress", json.encode(Progress { bookmarks: [bookmark] }), is_heard: false)
-  tab.press_in(spot(0), "r")
-  expect is_swapped(tab) and saved_progress(tab).bookmarks == [bookmark]
-  tab.press_in(spot(0), "r")
-  expect score_so_far(tab) == (2, 0) and saved_progress(tab).bookmarks.size == 1
+test "two tabs that play at once both keep their wins" {
+  first = open_at(:stop(:lane))
+  second = open_tab("/")
+  choose(second, "The Garden Gate")
+  first.press("h")
+  second.press("h")
+  follow_hints(first)
+  follow_hints(second)
+  first.click("Puzzles")
+  expect first.texts(css(".counted b")) == ["1. The Garden Gate", "2. Pepper Lane"]
 }

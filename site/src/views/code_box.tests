@@ -1,7 +1,8 @@
-import json
 import test_tabs { BrowserTab, css, open_tab, role }
-import /site/src/player { choose, follow_hints, is_at_start, is_won, open_at, open_code, pin, pins_on, saved_progress, score_so_far, shown_code, spot, tile_labels }
-import /site/src/progress { Progress }
+import /site/src/player {
+  choose, follow_hints, is_at_start, is_won, open_at, open_code, pin, pins_on, saved_progress,
+  score_so_far, shown_code, spot, tile_labels,
+}
 
 with test_tabs
 
@@ -44,7 +45,9 @@ test "Enter opens an untidy code, whose win fills the field guide, and then it s
   tab.click("Close")
 
   open_code(tab, "sniffle-7")
-  expect tile_labels(tab) == start and tab.is_visible("1 of 3 found") and score_so_far(tab) == (0, 0)
+  expect tile_labels(tab) == start
+    and tab.is_visible("1 of 3 found")
+    and score_so_far(tab) == (0, 0)
 }
 
 test "the largest seed opens" {
@@ -117,7 +120,9 @@ test "a code carries the puzzle to another browser, and none of the sender's pla
 
   friend = open_tab("/", browser: "friend")
   open_code(friend, code)
-  expect wishes(friend) == census and tile_labels(friend) == start and score_so_far(friend) == (0, 0)
+  expect wishes(friend) == census
+    and tile_labels(friend) == start
+    and score_so_far(friend) == (0, 0)
 }
 
 test "a code asks before it replaces a puzzle of its size that has moves or pins on it" {
@@ -184,40 +189,6 @@ test "a code asks about work that another tab did while it was being typed" {
   expect shown_code(first) == "sneeze-5"
   second.click("Give it up")
   expect shown_code(first) == "sneeze-6" and tile_labels(first) == tile_labels(second)
-}
-
-// What another browser saves once it has opened sneeze-5, and turned its first tile this often.
-fn save_of_sneeze_5(turns: Int) -> Progress {
-  other = open_tab("/", browser: "other")
-  open_code(other, "sneeze-5")
-  for _ in 0..turns { other.press_in(spot(0), "r") }
-  saved_progress(other)
-}
-
-test "a code in a tab that missed another's save asks about that work, and then opens" {
-  theirs = save_of_sneeze_5(1)
-  tab = open_tab("/")
-  tab.store(:local, "progress", json.encode(theirs), is_heard: false)
-  open_code(tab, "sneeze-6")
-  expect tab.is_visible("Give up the puzzle that's under way?")
-  tab.click("Keep playing")
-  expect tab.value("Puzzle code") == "sneeze-6" and saved_progress(tab) == theirs
-
-  tab.click("Open")
-  tab.click("Give it up")
-  start = tile_labels(open_at(:fresh(:sneeze, 6), browser: "third"))
-  for _ in 0..2 {
-    expect tab.count(css("dialog")) == 0 and shown_code(tab) == "sneeze-6"
-    expect tile_labels(tab) == start and score_so_far(tab) == (0, 0)
-    tab.reload()
-  }
-}
-
-test "it opens with no question if the save that it missed has no work on it" {
-  tab = open_tab("/")
-  tab.store(:local, "progress", json.encode(save_of_sneeze_5(0)), is_heard: false)
-  open_code(tab, "sneeze-6")
-  expect tab.count(css("dialog")) == 0 and shown_code(tab) == "sneeze-6"
 }
 
 test "on a phone, either way up, the box and its refusal are in view together" {

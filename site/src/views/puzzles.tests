@@ -1,5 +1,7 @@
 import test_tabs { css, open_tab, role, wait }
-import /site/src/player { choose, follow_hints, is_at_start, listed_scores, open_at, open_with, spot, tile_label }
+import /site/src/player {
+  choose, follow_hints, is_at_start, listed_scores, open_with, spot, tile_label,
+}
 import /site/src/progress { Progress, Score }
 
 with test_tabs
@@ -46,8 +48,7 @@ test "a win is listed with its score, and has a star only if no hint was used" {
   tab.right_click(spot(1))
   tab.click("Puzzles")
   expect tab.has_text(css(".panel hgroup"), "1 of 12 stops counted.")
-  expect listed_scores(tab)
-    == [if used_hint { "1 move, 1 hint" } else { "1 move, no hints" }]
+  expect listed_scores(tab) == [if used_hint { "1 move, 1 hint" } else { "1 move, no hints" }]
   expect tab.count(css(".star")) == if used_hint { 0 } else { 1 }
 }
 
@@ -61,8 +62,7 @@ test "each stop shows its own score, and only those with no hints have stars" {
   })
 
   tab.click("Puzzles")
-  expect listed_scores(tab)
-    == ["40 moves, no hints", "3 moves, 2 hints", "20 moves, 12 hints"]
+  expect listed_scores(tab) == ["40 moves, no hints", "3 moves, 2 hints", "20 moves, 12 hints"]
   expect tab.texts(css(".stop:has(.star) b")) == ["2. Pepper Lane"]
 }
 
@@ -75,8 +75,7 @@ test "a hint stays on the score through Undo and Redo, so the win has no star" {
   if is_redone { tab.press("ctrl+shift+z") }
   tab.right_click(spot(1))
   tab.click("Puzzles")
-  expect listed_scores(tab)
-    == [if is_redone { "2 moves, 1 hint" } else { "1 move, 1 hint" }]
+  expect listed_scores(tab) == [if is_redone { "2 moves, 1 hint" } else { "1 move, 1 hint" }]
   expect tab.count(css(".star")) == 0
 }
 
@@ -106,18 +105,6 @@ test "the game's keys do nothing behind a dialog" {
   tab.click("Puzzles")
   tab.press("h")
   expect tab.count(css(".hint")) == 0
-}
-
-test "two tabs that play at once both keep their wins" {
-  first = open_at(:stop(:lane))
-  second = open_tab("/")
-  choose(second, "The Garden Gate")
-  first.press("h")
-  second.press("h")
-  follow_hints(first)
-  follow_hints(second)
-  first.click("Puzzles")
-  expect first.texts(css(".counted b")) == ["1. The Garden Gate", "2. Pepper Lane"]
 }
 
 test "a hint still counts after a visit to another puzzle" {
