@@ -11,6 +11,9 @@ import tempfile
 import threading
 import time
 
+# Every stop, by its number, and a long code of each size.
+PUZZLES = [*range(1, 13), "sniffle-999999999", "sneeze-482637352", "hurricane-999999999"]
+
 
 class Page:
     def __init__(self, url, commands, replies):

@@ -7,7 +7,7 @@ import json
 import sys
 
 sys.dont_write_bytecode = True
-from chromium import built_page
+from chromium import PUZZLES, built_page
 
 ANIMALS = ["owl", "pig", "goat", "fish", "cat", "frog"]
 
@@ -97,7 +97,7 @@ def screens(page):
             yield panel
             close(page)
 
-    for puzzle in [*range(1, 13), "sniffle-999999999", "sneeze-482637352", "hurricane-999999999"]:
+    for puzzle in PUZZLES:
         page.choose(puzzle)
         page.click(".tools button:last-child")
         yield f"puzzle {puzzle}"

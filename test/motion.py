@@ -62,9 +62,7 @@ def are_apart(boxes):
 
 def open_stop(page, number, width=1280, height=800, motion="no-preference"):
     page.open(width, height, motion)
-    page.click(".masthead nav button")
-    page.click(f".stops li:nth-child({number}) .stop")
-    page.wait_for(".page:not(:has(dialog))")
+    page.choose(number)
 
 
 def win(page):

@@ -7,9 +7,7 @@ that the style sheets mention. That's too many for a page test.
 import sys
 
 sys.dont_write_bytecode = True
-from chromium import built_page
-
-PUZZLES = [*range(1, 13), "sniffle-999999999", "sneeze-482637352", "hurricane-999999999"]
+from chromium import PUZZLES, built_page
 
 # The sizes, in pixels, at which a media query changes its mind.
 EDGES = """side => [...document.styleSheets].flatMap(sheet => [...sheet.cssRules])

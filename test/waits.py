@@ -18,9 +18,7 @@ TIMED_HINT = """(() => {
 
 def slowest_hint(page, pinned):
     page.open(1280, 800, "reduce")
-    page.click(".masthead button")
-    page.click(".stops li:nth-child(12) .stop")
-    page.wait_for("#spot-11")
+    page.choose(12)
     page.click(".tools button:last-child")
     for spot in pinned:
         page.click(f"#spot-{spot}")
