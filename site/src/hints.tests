@@ -1,9 +1,10 @@
 // Hints on the page. rules/ tests how their solution is chosen.
 import test_tabs { BrowserTab, css, open_tab }
+import ./choices { Choice }
 import ./levels { Level }
 import ./player {
-  advice, census_lines, is_at_start, is_won, open_at, open_code, pieces_on, pin, pins_on,
-  saved_progress, score_so_far, spot, tile_label,
+  advice, census_lines, every_spot, follow_hints, is_at_start, is_won, open_at, open_code,
+  pieces_on, pin, pins_on, saved_progress, score_so_far, spot, tile_label,
 }
 import ./rules/shape { Shape }
 import ./views/hint { describe_hint, describe_unpinning }
@@ -274,4 +275,73 @@ test "a hint to take pins out outlasts a loose tile's turn, but not a pin that's
   expect marked(tab, :green) == out
   pin(tab, [out[0]])
   expect tab.count(css(".hint")) == 0 and tab.is_enabled("Hint")
+}
+
+// Whole games. Any solution would be a fair one to lead to, so these notice if the choice changes.
+
+test "hints alone win each puzzle in the moves and hints that they always have" {
+  set_time_limit(120s)
+  (choice, moves, hints): (Choice, Int, Int) = each(
+    (:stop(:gate), 1, 1),
+    (:stop(:lane), 2, 2),
+    (:stop(:farmyard), 3, 3),
+    (:stop(:pond), 5, 4),
+    (:stop(:hayloft), 4, 2),
+    (:stop(:bakery), 4, 3),
+    (:stop(:library), 4, 4),
+    (:stop(:mill), 6, 4),
+    (:stop(:school), 7, 6),
+    (:stop(:market), 7, 6),
+    (:stop(:hall), 13, 8),
+    (:stop(:green), 17, 12),
+    (:fresh(:sneeze, 482_637_352), 8, 5),
+    (:fresh(:hurricane, 999_999_999), 13, 9),
+  )
+
+  tab = open_at(choice)
+  follow_hints(tab)
+  expect score_so_far(tab) == (moves, hints)
+}
+
+test "on the Village Green, hints go round one pin" {
+  set_time_limit(120s)
+  tab = open_at(:stop(:green))
+  pin(tab, [5])
+  tab.click("Hint")
+  expect advice(tab) == "Swap row 1, column 4 with row 1, column 1."
+  follow_hints(tab)
+  expect score_so_far(tab) == (14, 10)
+}
+
+test "on the Village Green, they take one of two pins out, or ten of twelve, and then win" {
+  set_time_limit(120s)
+  (pinned, out, score): (List<Int>, List<Int>, (Int, Int)) = each(
+    ([0, 11], [0], (16, 12)),
+    ([0, 1, 2, 3, 4, 5, 6, 7, 8, 9, 10, 11], [0, 1, 2, 3, 4, 6, 7, 8, 9, 10], (16, 11)),
+  )
+
+  tab = open_at(:stop(:green))
+  pin(tab, pinned)
+  tab.click("Hint")
+  expect marked(tab, :green) == out
+  follow_hints(tab)
+  expect score_so_far(tab) == score
+}
+
+test "carried out by hand, the Duckless Pond's hints take a move for each quarter turn" {
+  set_time_limit(120s)
+  tab = open_at(:stop(:pond))
+  tab.set_reduced_motion(true)
+  while not is_won(tab) {
+    if tab.is_visible("Hint") { tab.click("Hint") }
+    words = advice(tab)
+    named = every_spot(tab).filter(at => words.contains("row {at / 2 + 1}, column {at % 2 + 1}"))
+    match named {
+      [one, other] => tab.drag(spot(one), spot(other))
+      [only] => tab.click(spot(only))
+      else => panic("a hint names one tile or two")
+    }
+  }
+
+  expect score_so_far(tab) == (10, 4)
 }

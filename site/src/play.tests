@@ -58,11 +58,13 @@ test "a saved board that doubles a tile, or is the wrong size, is started again"
   expect is_at_start(open_with(Progress { bookmarks: [bookmark] }))
 }
 
-test "saved text that can't be read is ignored" {
+test "saved text that can't be read is ignored, and is kept aside at the next save" {
   tab = open_blank_tab()
   tab.store(:local, "progress", `{"current": 7`)
   tab.visit("/")
-  expect is_at_start(tab)
+  expect tab.texts(css("h2")) == ["The Garden Gate"] and is_at_start(tab)
+  tab.press_in(spot(0), "r")
+  expect tab.stored(:local, "progress.unread") == `{"current": 7`
 }
 
 test "the game goes on when nothing can be saved" {

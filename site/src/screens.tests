@@ -2,7 +2,7 @@
 // ones, and test/large_text.py tries larger text.
 import test_tabs { BrowserTab, css, wait }
 import ./choices { Choice, Strength }
-import ./levels { Level }
+import ./levels { Level, story }
 import ./player { every_spot, follow_hints, open_at, pin, spot }
 
 with test_tabs
@@ -92,6 +92,48 @@ test "choosing Pin moves neither the board nor the other buttons, and its own ar
     tab.click("Pin")
     expect tab.bounding_boxes(css(".cloth-mat, .controls")) == before
     check_whole_game(tab, width, height)
+  }
+}
+
+type Arrangement = roomy | sideways | upright
+
+// This goes by where the title and the census are.
+fn arrangement(tab: BrowserTab) -> Arrangement? {
+  title = tab.bounding_box(css("h1"))
+  board = tab.bounding_box(css(".cloth-mat"))
+  census = tab.bounding_box(css(".census"))
+  if census.y + census.height <= board.y { return :upright }
+  if census.x < board.x + board.width { return none }
+  if title.x >= board.x + board.width { return :sideways }
+  if title.y + title.height <= board.y { :roomy } else { none }
+}
+
+test "each window gets its own layout, right up to the edge of the next" {
+  set_time_limit(120s)
+  tab = open_at(:stop(:bakery))
+  tab.set_reduced_motion(true)
+  windows: List<(Int, Int, Arrangement)> = [
+    (1280, 640, :sideways), (960, 700, :sideways), (640, 400, :sideways),
+    (1280, 641, :roomy), (961, 700, :roomy), (897, 1000, :roomy),
+    (896, 1000, :upright), (639, 400, :upright),
+  ]
+
+  for (width, height, expected) in windows {
+    tab.resize(width, height)
+    expect arrangement(tab) == expected
+  }
+}
+
+test "a phone shows a stop's story only with a small enough board, and always a fresh puzzle's" {
+  set_time_limit(120s)
+  choice = each(stops() + [Choice.fresh(:hurricane, 0)])
+  tab = open_at(choice)
+  for (width, height, last_with_story) in [(390, 800, 8), (800, 370, 5)] {
+    tab.resize(width, height)
+    match choice {
+      :stop(level) => expect tab.is_visible(story(level)) == (level.number() <= last_with_story)
+      :fresh(_, _) => expect tab.is_visible(css(".story")) and tab.is_visible("Deal another")
+    }
   }
 }
 

@@ -1,6 +1,9 @@
 import test_tabs { css, open_tab, role, wait }
 import /site/src/choices { Strength }
-import /site/src/player { choose, follow_hints, is_at_start, open_at, parade_score, spot, tile_label }
+import /site/src/levels { Level }
+import /site/src/player {
+  choose, follow_hints, is_at_start, open_at, parade_score, spot, tile_label,
+}
 
 with test_tabs
 
@@ -66,6 +69,16 @@ test "hints still count after starting over, or after a reload" {
   tab.right_click(spot(1))
   wait(2s)
   expect parade_score(tab) == "1 move, 1 hint"
+}
+
+test "only the last stop's parade says that that's the lot" {
+  set_time_limit(120s)
+  (level, words) =
+    each((Level.hall, "Everyone's accounted for!"), (Level.green, "That's the lot. Bless you!"))
+  tab = open_at(:stop(level))
+  follow_hints(tab)
+  wait(2s)
+  expect tab.texts(css(".parade h2")) == [words]
 }
 
 test "a fresh puzzle follows the last stop" {
