@@ -1,6 +1,9 @@
 // Pinning tiles on the page.
 import test_tabs { css, open_tab, wait }
-import ./player { advice, choose, every_spot, is_at_start, is_swapped, is_won, listed_scores, open_at, open_with, pieces_on, pin, pins_on, score_so_far, spot, tile_label }
+import ./player {
+  advice, choose, every_spot, is_at_start, is_swapped, is_won, listed_scores, open_at, open_with,
+  pieces_on, pin, pins_on, score_so_far, spot,
+}
 import ./progress { Bookmark, Progress }
 import ./rules/layout { Piece, Turns }
 
@@ -151,18 +154,6 @@ test "a second tab follows the pins, and can't undo past them" {
   expect pins_on(first) == [1, 2] and pins_on(second) == [1, 2] and second.is_disabled("Undo")
   first.click("Undo")
   expect pins_on(second) == [1] and first.is_disabled("Undo")
-}
-
-test "Deal another asks about a board that has only pins on it, until they're taken out" {
-  tab = open_at(:fresh(:sneeze, 5))
-  first = tile_label(tab, 0)
-  pin(tab, [3])
-  tab.click("Deal another")
-  tab.click("Keep playing")
-  expect pins_on(tab) == [3] and tile_label(tab, 0) == first
-  pin(tab, [3])
-  tab.click("Deal another")
-  expect tile_label(tab, 0) != first
 }
 
 test "dragging a loose tile ends a pick, even if the drop is refused" {

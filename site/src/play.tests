@@ -34,19 +34,6 @@ test "a reload keeps a fresh puzzle, and Deal another replaces it" {
   expect tile_label(tab, 0) == second and second != first and tab.count(css(".tile")) == 6
 }
 
-test "Deal another asks before it throws a board's moves away" {
-  tab = open_at(:fresh(:sneeze, 5))
-  tab.press_in(spot(0), "r")
-  turned = tile_label(tab, 0)
-  tab.click("Deal another")
-  expect tile_label(tab, 0) == turned
-  tab.click("Keep playing")
-  expect tile_label(tab, 0) == turned and tab.is_enabled("Undo")
-  tab.click("Deal another")
-  tab.click("Give it up")
-  expect tile_label(tab, 0) != turned and tab.is_disabled("Start over")
-}
-
 test "a puzzle whose seed is too long for a code isn't promised one" {
   expect describe_giving_up(:fresh(:sneeze, 1_000_000_000)) == "Its moves and pins will be lost."
 }

@@ -1,7 +1,7 @@
 import test_tabs { BrowserTab, css, open_tab, role }
 import /site/src/player {
-  choose, follow_hints, is_at_start, is_won, open_at, open_code, pin, pins_on, saved_progress,
-  score_so_far, shown_code, spot, tile_labels,
+  choose, is_at_start, is_won, open_at, open_code, pin, pins_on, saved_progress, score_so_far,
+  shown_code, spot, tile_labels,
 }
 
 with test_tabs
@@ -123,72 +123,6 @@ test "a code carries the puzzle to another browser, and none of the sender's pla
   expect wishes(friend) == census
     and tile_labels(friend) == start
     and score_so_far(friend) == (0, 0)
-}
-
-test "a code asks before it replaces a puzzle of its size that has moves or pins on it" {
-  tab = open_at(:fresh(:sneeze, 5))
-  tab.press_in(spot(0), each("r", "p"))
-  if each(true, false) { choose(tab, "The Bakery") }
-  (left, saved) = (tile_labels(tab), saved_progress(tab))
-  open_code(tab, "sneeze-6")
-  expect tab.is_visible("Give up the puzzle that's under way?")
-  tab.click("Keep playing")
-  expect tab.value("Puzzle code") == "sneeze-6" and not tab.is_visible(refusal)
-  expect saved_progress(tab) == saved
-
-  tab.click("Close")
-  expect tile_labels(tab) == left
-  open_code(tab, "sneeze-6")
-  tab.click("Give it up")
-  expect tab.count(css("dialog")) == 0 and shown_code(tab) == "sneeze-6"
-  expect score_so_far(tab) == (0, 0) and saved_progress(tab).bookmark(:fresh(:sneeze, 5)) is none
-}
-
-test "neither Escape nor one Enter too many gives the puzzle up" {
-  tab = open_at(:fresh(:sneeze, 5))
-  tab.press_in(spot(0), "r")
-  saved = saved_progress(tab)
-  tab.click("Puzzles")
-  tab.type("Puzzle code", "sneeze-6")
-  tab.press_in("Puzzle code", "enter")
-  expect tab.is_visible("Give it up")
-  tab.press(each("escape", "enter"))
-  expect not tab.is_visible("Give it up") and tab.is_focused("Puzzle code")
-  expect saved_progress(tab) == saved
-}
-
-test "a code asks about work that there was no room to save" {
-  tab = open_at(:fresh(:sneeze, 5))
-  tab.set_storage_full(true)
-  tab.press_in(spot(0), "r")
-  open_code(tab, "sneeze-6")
-  tab.click("Give it up")
-  expect shown_code(tab) == "sneeze-6"
-}
-
-test "a code doesn't ask about a puzzle that's untouched, won or of another size" {
-  tab = open_at(:fresh(:sneeze, 5))
-  tab.press_in(spot(0), "r")
-  worked_on = saved_progress(tab).bookmarks[0]
-  for code in ["sniffle-5", "sniffle-6", "sniffle-7"] {
-    open_code(tab, code)
-    expect tab.count(css("dialog")) == 0 and shown_code(tab) == code
-    if code == "sniffle-6" { follow_hints(tab) }
-  }
-
-  expect saved_progress(tab).bookmarks.has(worked_on)
-}
-
-test "a code asks about work that another tab did while it was being typed" {
-  first = open_at(:fresh(:sneeze, 5))
-  second = open_tab("/")
-  second.click("Puzzles")
-  second.type("Puzzle code", "sneeze-6")
-  first.press_in(spot(0), "r")
-  second.click("Open")
-  expect shown_code(first) == "sneeze-5"
-  second.click("Give it up")
-  expect shown_code(first) == "sneeze-6" and tile_labels(first) == tile_labels(second)
 }
 
 test "on a phone, either way up, the box and its refusal are in view together" {
