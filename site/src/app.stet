@@ -18,7 +18,7 @@ import ./views/puzzles { Puzzles }
 // A new deal replaces the last of its size, so the player's work on that goes only if they say so.
 claim before play.deal_fresh(strength) {
   Progress.unfinished(_, strength) returned none
-    or Progress.worked_on(_, strength) returned none
+    or Progress.work_lost_to(_, :new_deal(strength)) returned none
     or dialog.confirm returned true
 }
 
@@ -28,7 +28,7 @@ claim never uses Random.below except [play.deal_fresh]
 // A code opens only the puzzle that it names, and replaces work only if the player says so.
 claim before play.accept_code(chosen) {
   read_code returned some(chosen)
-    and (Progress.work_lost_to(_, chosen) returned none or dialog.confirm returned true)
+    and (Progress.work_lost_to(_, :code(chosen)) returned none or dialog.confirm returned true)
 }
 
 type Panel = puzzles | guide | help

@@ -15,6 +15,10 @@ pub table Strength | title: Str    | columns: Int | rows: Int | kinds: Size | cr
 
 pub type Choice = stop(Level) | fresh(strength: Strength, seed: u32)
 
+// The ways to ask for a puzzle. `size` takes up the unfinished one of that strength, and is a new
+// deal only if there isn't one.
+pub type Request = stop(Level) | size(Strength) | new_deal(Strength) | code(Choice)
+
 pub fn Choice.puzzle(self) -> Puzzle {
   match self {
     :stop(level) => level.puzzle()

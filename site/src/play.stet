@@ -89,7 +89,7 @@ pub action deal_another(strength: Strength) {
   skip if running
 
   hear_missed_saves()
-  while @progress.worked_on(strength) is some(at_stake) {
+  while @progress.work_lost_to(:new_deal(strength)) is some(at_stake) {
     is_sure = await dialog.confirm(
       "Give up this puzzle?",
       detail: describe_giving_up(at_stake),
@@ -101,7 +101,7 @@ pub action deal_another(strength: Strength) {
 
     // The yes was about that puzzle, and another tab may since have begun a different one.
     hear_missed_saves()
-    if @progress.worked_on(strength) == at_stake { break }
+    if @progress.work_lost_to(:new_deal(strength)) == at_stake { break }
   }
 
   deal_fresh(strength)
@@ -123,7 +123,7 @@ pub fn open_code(typed: Str) -> CodeOutcome {
 
   chosen = read_code(typed) else return :refused
   hear_missed_saves()
-  while @progress.work_lost_to(chosen) is some(at_stake) {
+  while @progress.work_lost_to(:code(chosen)) is some(at_stake) {
     is_sure = await dialog.confirm(
       "Give up the puzzle that's under way?",
       detail: "You've begun another of this size. This code replaces it, and its moves and pins will be lost.",
@@ -133,7 +133,7 @@ pub fn open_code(typed: Str) -> CodeOutcome {
     )
     if not is_sure { return :declined }
     hear_missed_saves()
-    if @progress.work_lost_to(chosen) == at_stake { break }
+    if @progress.work_lost_to(:code(chosen)) == at_stake { break }
   }
 
   accept_code(chosen)

@@ -1,6 +1,9 @@
 // What's remembered between visits.
+//
+// A saved board is "unfinished" until it's won, even if it hasn't been touched. The page calls that
+// "under way". It has "work" on it if it's unfinished and also has moves or the player's pins.
 import json { Json }
-import ./choices { Choice, Strength }
+import ./choices { Choice, Request, Strength }
 import ./levels { Level }
 import ./rules/animals { Creature }
 import ./rules/game { Game }
@@ -25,7 +28,7 @@ pub data Score { level: Level, moves: Size, hints: Size }
 
 pub data Progress {
   current: Choice = :stop(:gate),
-  // There's at most one for each level, and one for each strength of fresh puzzle.
+  // There's at most one in each Place.
   bookmarks: List<Bookmark> = [],
   // The best for each level that's been won.
   scores: List<Score> = [],
@@ -34,6 +37,17 @@ pub data Progress {
 }
 
 pub Progress is Json
+
+// Each stop has a place for one board. All the fresh puzzles of a strength share one, whatever
+// their seeds.
+type Place = stop(Level) | fresh(Strength)
+
+fn place_of(choice: Choice) -> Place {
+  match choice {
+    :stop(level) => :stop(level)
+    :fresh(strength, _) => :fresh(strength)
+  }
+}
 
 // `counted` is the caller's count of hints, which may be behind the one that's saved.
 pub fn Progress.record(edit self, choice: Choice, game: Game, counted: Size) {
@@ -50,7 +64,7 @@ pub fn Progress.record(edit self, choice: Choice, game: Game, counted: Size) {
     and mark.hinted == spots_with(game.pins, :by_hint)
     and mark.pinned == spots_with(game.pins, :by_hand)
 
-  // Whatever count it's given, a game that's under way loses no hint.
+  // Whatever count it's given, a game that's unfinished loses no hint.
   claim if old @bookmark(choice) is some(was) and not was.is_won {
     @bookmark(choice) is some(mark) and mark.hints >= was.hints
   }
@@ -86,7 +100,7 @@ pub fn Progress.record(edit self, choice: Choice, game: Game, counted: Size) {
   (moves, is_won) = (Size(game.moves), game.is_won())
   taken = max(counted, @hints_so_far(choice))
   @current = choice
-  @bookmarks.retain(bookmark => not share_a_place(bookmark.choice, choice))
+  @bookmarks.retain(bookmark => place_of(bookmark.choice) != place_of(choice))
   @bookmarks.push(Bookmark {
     choice,
     pieces: game.layout.pieces,
@@ -111,7 +125,7 @@ spec fn Progress.has_scored(self, level: Level, hints: Int, moves: Int) -> Bool 
     and (best.hints < hints or (best.hints == hints and best.moves <= moves))
 }
 
-fn share_a_place(one: Choice, other: Choice) -> Bool {
+spec fn share_a_place(one: Choice, other: Choice) -> Bool {
   claim if one is :stop(_) or other is :stop(_) { result == (one == other) }
   claim if one is :fresh(first, _) and other is :fresh(second, _) { result == (first == second) }
 
@@ -158,10 +172,10 @@ pub fn Progress.in_place_of(self, choice: Choice) -> Bookmark? {
   claim (result is none) == every mark in @bookmarks { not share_a_place(mark.choice, choice) }
   claim if result is some(mark) { @bookmarks.has(mark) and share_a_place(mark.choice, choice) }
 
-  @bookmarks.first_where(mark => share_a_place(mark.choice, choice))
+  @board_in(place_of(choice), _ => true)
 }
 
-// The fresh puzzle of this strength that's been dealt and not yet won.
+// The fresh puzzle of this strength that's unfinished, if there is one.
 pub fn Progress.unfinished(self, strength: Strength) -> Choice? {
   claim (result is none) == every mark in @bookmarks { mark.is_won or not mark.is_fresh(strength) }
   claim if result is some(choice) {
@@ -170,32 +184,28 @@ pub fn Progress.unfinished(self, strength: Strength) -> Choice? {
     }
   }
 
-  @bookmarks.first_where(
-    mark => share_a_place(mark.choice, :fresh(strength, 0)) and not mark.is_won
-  )?.choice
+  @board_in(:fresh(strength), mark => not mark.is_won)?.choice
 }
 
-// The fresh puzzle of this strength that has moves or pins on it, and isn't yet won.
-pub fn Progress.worked_on(self, strength: Strength) -> Choice? {
-  claim (result is not none) == any mark in @bookmarks { mark.is_begun(strength) }
+// The puzzle whose work would be lost if this request were granted.
+pub fn Progress.work_lost_to(self, request: Request) -> Choice? {
+  claim (result is not none) == any mark in @bookmarks { mark.loses_work_to(request) }
   claim if result is some(choice) {
-    any mark in @bookmarks { mark.choice == choice and mark.is_begun(strength) }
+    any mark in @bookmarks { mark.choice == choice and mark.loses_work_to(request) }
   }
 
-  @bookmarks.first_where(
-    mark => share_a_place(mark.choice, :fresh(strength, 0)) and mark.has_work()
-  )?.choice
+  at_stake = match request {
+    :stop(_) | :size(_) => none
+    :new_deal(strength) => @board_in(:fresh(strength), mark => mark.has_work())
+    :code(choice) => @board_in(place_of(choice), mark => mark.has_work() and mark.choice != choice)
+  }
+
+  at_stake?.choice
 }
 
-// The other puzzle that saving this one would replace, if it has moves or pins and isn't yet won.
-pub fn Progress.work_lost_to(self, choice: Choice) -> Choice? {
-  claim (result is not none) == any mark in @bookmarks {
-    choice is :fresh(strength, _) and mark.is_begun(strength) and mark.choice != choice
-  }
-
-  @bookmarks.first_where(mark => {
-    mark.choice != choice and share_a_place(mark.choice, choice) and mark.has_work()
-  })?.choice
+// The board that's saved in this place, if it passes the test.
+fn Progress.board_in(self, place: Place, test: fn(Bookmark) -> Bool) -> Bookmark? {
+  @bookmarks.first_where(mark => place_of(mark.choice) == place and test(mark))
 }
 
 fn Bookmark.has_work(self) -> Bool { not @is_won and (@moves > 0 or not @pinned.is_empty()) }
@@ -204,8 +214,18 @@ spec fn Bookmark.is_fresh(self, strength: Strength) -> Bool {
   @choice is :fresh(its_strength, _) and its_strength == strength
 }
 
-spec fn Bookmark.is_begun(self, strength: Strength) -> Bool {
+// This spells out what work is, so that the claims don't lean on `has_work` as the code does.
+spec fn Bookmark.is_fresh_with_work(self, strength: Strength) -> Bool {
   @is_fresh(strength) and not @is_won and (@moves > 0 or not @pinned.is_empty())
+}
+
+spec fn Bookmark.loses_work_to(self, request: Request) -> Bool {
+  match request {
+    :new_deal(strength) => @is_fresh_with_work(strength)
+    :code(choice) =>
+      choice is :fresh(strength, _) and @is_fresh_with_work(strength) and @choice != choice
+    else => false
+  }
 }
 
 // Returns none if what was saved isn't a layout of this puzzle's tiles.
