@@ -2,6 +2,7 @@ import icons { Icon }
 import widgets/dialog
 import widgets/shortcuts { Listener }
 import ./art/village { Village }
+import ./choosing
 import ./codes { read_code }
 import ./play
 import ./progress { Progress }
@@ -15,21 +16,21 @@ import ./views/notebook { Notebook }
 import ./views/parade { Celebration }
 import ./views/puzzles { Puzzles }
 
-// A new deal replaces the last of its size, so the player's work on that goes only if they say so.
-claim before play.deal_fresh(strength) {
-  Progress.unfinished(_, strength) returned none
-    or Progress.work_lost_to(_, :new_deal(strength)) returned none
-    or dialog.confirm returned true
+// A request is granted only if it was found to lose no work, or the player has said yes.
+claim before choosing.grant(request) {
+  Progress.work_lost_to(_, request) returned none or dialog.confirm returned true
 }
 
-// So that nothing else can make up a seed, and deal without that.
-claim never uses Random.below except [play.deal_fresh]
-
-// A code opens only the puzzle that it names, and replaces work only if the player says so.
-claim before play.accept_code(chosen) {
-  read_code returned some(chosen)
-    and (Progress.work_lost_to(_, :code(chosen)) returned none or dialog.confirm returned true)
+// A request that holds a code's puzzle is granted only if that puzzle was read from a code.
+claim before choosing.grant(request) {
+  if request is :code(named) { read_code returned some(named) }
 }
+
+// Nothing else opens a puzzle or makes up a seed, except that Start over reopens a won puzzle.
+claim never uses play.open except [choosing.grant, play.start_over]
+claim never uses choosing.puzzle_for except [choosing.grant]
+claim never uses choosing.deal_fresh except [choosing.puzzle_for]
+claim never uses Random.below except [choosing.deal_fresh]
 
 type Panel = puzzles | guide | help
 

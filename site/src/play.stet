@@ -1,10 +1,7 @@
 // The game that's on the table, and what the player can do to it.
 import storage
 import extra/undo { History }
-import widgets/dialog
-import ./choices { Choice, Strength }
-import ./codes { code_of, read_code, seed_limit }
-import ./levels { Level }
+import ./choices { Choice }
 import ./progress { Progress }
 import ./rules/animals { Creature }
 import ./rules/game { Game, Hint }
@@ -46,7 +43,7 @@ pub live can_start_over = @game.moves > 0 or @game.has_pins()
 pub live hinted_move: Move? = if @hint is some(:place(spot)) { @game.hint_for(spot) } else { none }
 
 // Takes a puzzle up where it was left, or from the start if it was won.
-fn open(chosen: Choice) {
+pub fn open(chosen: Choice) {
   if chosen == @choice and not @is_won { return save() }
   if @progress.bookmark(chosen) is some(mark) and not mark.is_won {
     lay_out(chosen, mark.game() else Game(chosen.puzzle()), mark.hints)
@@ -69,9 +66,7 @@ fn catch_up() {
   if not is_same { lay_out(mark.choice, theirs, mark.hints) }
 }
 
-// A frozen tab can miss another's save. So whatever chooses a puzzle calls this first, and again
-// after any question.
-fn hear_missed_saves() { @saved.read_again() }
+pub fn hear_missed_saves() { @saved.read_again() }
 
 fn lay_out(chosen: Choice, first: Game, hints: Size) {
   @choice = chosen
@@ -80,85 +75,6 @@ fn lay_out(chosen: Choice, first: Game, hints: Size) {
   @history.clear()
   @spotlight = none
   clear_marks()
-}
-
-fn deal_fresh(strength: Strength) { open(:fresh(strength, u32(Random.below(seed_limit)))) }
-
-// Undo can't bring the old puzzle back, so this asks first.
-pub action deal_another(strength: Strength) {
-  skip if running
-
-  hear_missed_saves()
-  while @progress.work_lost_to(:new_deal(strength)) is some(at_stake) {
-    is_sure = await dialog.confirm(
-      "Give up this puzzle?",
-      detail: describe_giving_up(at_stake),
-      accept: "Give it up",
-      decline: "Keep playing",
-      is_destructive: true,
-    )
-    if not is_sure { return }
-
-    // The yes was about that puzzle, and another tab may since have begun a different one.
-    hear_missed_saves()
-    if @progress.work_lost_to(:new_deal(strength)) == at_stake { break }
-  }
-
-  deal_fresh(strength)
-}
-
-fn describe_giving_up(choice: Choice) -> Text {
-  loss = "Its moves and pins will be lost."
-  code = code_of(choice) else return loss
-  "{loss} The code {code} opens it again from the start."
-}
-
-pub type CodeOutcome = opened | refused | declined
-
-// A code's puzzle replaces any other of its size, so this asks too.
-pub fn open_code(typed: Str) -> CodeOutcome {
-  // Until it accepts the code, it opens no puzzle and saves nothing.
-  claim never uses open except [accept_code]
-  claim never uses Storage.set except [accept_code]
-
-  chosen = read_code(typed) else return :refused
-  hear_missed_saves()
-  while @progress.work_lost_to(:code(chosen)) is some(at_stake) {
-    is_sure = await dialog.confirm(
-      "Give up the puzzle that's under way?",
-      detail: "You've begun another of this size. This code replaces it, and its moves and pins will be lost.",
-      accept: "Give it up",
-      decline: "Keep playing",
-      is_destructive: true,
-    )
-    if not is_sure { return :declined }
-    hear_missed_saves()
-    if @progress.work_lost_to(:code(chosen)) == at_stake { break }
-  }
-
-  accept_code(chosen)
-  :opened
-}
-
-// This has a name of its own so that app.stet can claim when it's called.
-fn accept_code(chosen: Choice) { open(chosen) }
-
-// After the last stop, and after any fresh puzzle, comes a fresh one.
-pub fn go_on() {
-  match @choice {
-    :stop(level) => if level.next() is some(next) { open_stop(next) } else { open_fresh(:sneeze) }
-    :fresh(strength, _) => open_fresh(strength)
-  }
-}
-
-pub fn open_stop(level: Level) {
-  hear_missed_saves()
-  open(:stop(level))
-}
-
-pub fn open_fresh(strength: Strength) {
-  hear_missed_saves()
-  if @progress.unfinished(strength) is some(left) { open(left) } else { deal_fresh(strength) }
 }
 
 // A frozen tab can miss another's save. Its own step is then given up, rather than all of theirs.

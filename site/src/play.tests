@@ -34,10 +34,6 @@ test "a reload keeps a fresh puzzle, and Deal another replaces it" {
   expect tile_label(tab, 0) == second and second != first and tab.count(css(".tile")) == 6
 }
 
-test "a puzzle whose seed is too long for a code isn't promised one" {
-  expect describe_giving_up(:fresh(:sneeze, 1_000_000_000)) == "Its moves and pins will be lost."
-}
-
 test "a saved board that doubles a tile, or is the wrong size, is started again" {
   tiles: List<Int> = each([1, 1], [1, 0, 2], [])
   pieces = tiles.map(tile => Piece { tile, turns: 1 })

@@ -1,6 +1,9 @@
 // Sliding on the page.
 import test_tabs { css, open_tab, wait }
-import ./player { advice, is_won, open_at, parade_score, pieces_on, pin, pins_on, score_so_far, spot, tile_label, unturned }
+import ./player {
+  advice, is_won, open_at, parade_score, pieces_on, pin, pins_on, score_so_far, spot, tile_label,
+  unturned,
+}
 
 with test_tabs
 

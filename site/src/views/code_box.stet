@@ -1,5 +1,5 @@
 // The box in Puzzles that opens a fresh puzzle by its code.
-import /site/src/play
+import /site/src/choosing
 
 pub view CodeBox(on.open) {
   var typed = ""
@@ -8,7 +8,7 @@ pub view CodeBox(on.open) {
   action submit() {
     skip if running
 
-    match await play.open_code(@typed) {
+    match await choosing.open_code(@typed) {
       :opened => await on.open()
       :declined => {}
       :refused => {

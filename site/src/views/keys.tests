@@ -1,5 +1,7 @@
 import test_tabs { css, open_tab }
-import /site/src/player { choose, is_at_start, is_swapped, open_at, saved_progress, score_so_far, spot, tile_label }
+import /site/src/player {
+  choose, is_at_start, is_swapped, open_at, saved_progress, score_so_far, spot, tile_label,
+}
 import /site/src/progress { Progress }
 
 with test_tabs

@@ -1,4 +1,5 @@
 // The page beside the board, with the puzzle's story and its census.
+import /site/src/choosing
 import /site/src/codes { code_of }
 import /site/src/levels { Level, story }
 import /site/src/play
@@ -19,7 +20,7 @@ pub view Notebook() {
           if code_of(play.choice) is some(code) { <p class="puzzle-code" translate="no">{code}</p> }
           <p class="story">
             "Somebody has been at the pepper again. "
-            <button class="plain text-link" on.click={play.deal_another(strength)}>
+            <button class="plain text-link" on.click={choosing.choose(:new_deal(strength))}>
               "Deal another"
             </button>
           </p>

@@ -3,6 +3,7 @@ import icons { Icon }
 import widgets/dialog
 import /site/src/art/marchers { Bunting, Marcher }
 import /site/src/choices { Choice }
+import /site/src/choosing
 import /site/src/lore
 import /site/src/play
 import /site/src/sound
@@ -59,7 +60,7 @@ pub view NextButton(...button) {
   <button
     class="primary"
     on.click={
-      play.go_on()
+      choosing.go_on()
       keys.focus_spot(0)
     }
     ...

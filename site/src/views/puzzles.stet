@@ -2,6 +2,7 @@
 import icons { Icon }
 import /site/src/art/figures { Portrait }
 import /site/src/choices { Strength }
+import /site/src/choosing
 import /site/src/levels { Level }
 import /site/src/play
 import ./code_box { CodeBox }
@@ -19,7 +20,7 @@ pub view Puzzles(on.close) {
           <Stop
             level={level}
             on.click={
-              play.open_stop(level)
+              choosing.choose(:stop(level))
               on.close()
             }
           />
@@ -33,7 +34,7 @@ pub view Puzzles(on.close) {
           <Fresh
             strength={strength}
             on.click={
-              play.open_fresh(strength)
+              choosing.choose(:size(strength))
               on.close()
             }
           />
