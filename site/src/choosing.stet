@@ -4,6 +4,7 @@ import ./choices { Choice, Request, Strength }
 import ./codes { code_of, read_code, seed_limit }
 import ./play
 import ./progress { Progress }
+import ./saving
 
 pub action choose(request: Request) {
   skip if running for request
@@ -37,8 +38,8 @@ fn ask_and_grant(request: Request) -> Bool {
   // different one, so this looks again after each answer.
   var given_up: Choice? = none
   loop {
-    play.hear_missed_saves()
-    at_stake = play.progress.work_lost_to(request) else break
+    saving.hear_missed_saves()
+    at_stake = saving.progress.work_lost_to(request) else break
     if at_stake == given_up { break }
     if not await ask(request, at_stake) { return false }
     given_up = at_stake
@@ -87,7 +88,7 @@ fn puzzle_for(request: Request) -> Choice {
   match request {
     :stop(level) => :stop(level)
     :code(named) => named
-    :size(strength) => play.progress.unfinished(strength) else deal_fresh(strength)
+    :size(strength) => saving.progress.unfinished(strength) else deal_fresh(strength)
     :new_deal(strength) => deal_fresh(strength)
   }
 }

@@ -1,19 +1,15 @@
 // The game that's on the table, and what the player can do to it.
-import storage
 import extra/undo { History }
 import ./choices { Choice }
-import ./progress { Progress }
 import ./rules/animals { Creature }
 import ./rules/game { Game, Hint }
 import ./rules/layout { Move }
 import ./rules/shape { Side }
+import ./saving { save }
 import ./sound
 
-live saved = storage.slot("progress", Progress {}, on.outside_change: catch_up())
-pub live progress = @saved.value
-
-pub var choice = @progress.current
-pub var game = @progress.bookmark(@choice)?.game() else Game(@choice.puzzle())
+pub var choice = saving.progress.current
+pub var game = saving.progress.bookmark(@choice)?.game() else Game(@choice.puzzle())
 var history = History<Game>.new()
 
 // Dragging always swaps. This says what a tap does, for those who can't drag or would rather not.
@@ -29,7 +25,7 @@ pub var refusal: Refusal? = none
 
 // A hint about a spot lasts until the right tile lies there the right way round.
 pub var hint: Hint? = none
-pub var hints_used: Size = @progress.bookmark(@choice)?.hints else 0
+pub var hints_used: Size = saving.progress.bookmark(@choice)?.hints else 0
 
 // The line of the census whose halves are picked out on the board.
 pub var spotlight: Creature? = none
@@ -45,7 +41,7 @@ pub live hinted_move: Move? = if @hint is some(:place(spot)) { @game.hint_for(sp
 // Takes a puzzle up where it was left, or from the start if it was won.
 pub fn open(chosen: Choice) {
   if chosen == @choice and not @is_won { return save() }
-  if @progress.bookmark(chosen) is some(mark) and not mark.is_won {
+  if saving.progress.bookmark(chosen) is some(mark) and not mark.is_won {
     lay_out(chosen, mark.game() else Game(chosen.puzzle()), mark.hints)
   } else {
     lay_out(chosen, Game(chosen.puzzle()), 0)
@@ -54,40 +50,14 @@ pub fn open(chosen: Choice) {
   save()
 }
 
-// Follows what another tab has done to this puzzle, which the next save here would otherwise erase.
-fn catch_up() {
-  mark = @progress.in_place_of(@choice) else return
-  theirs = mark.game() else return
-  is_same = mark.choice == @choice
-    and theirs.layout == @game.layout
-    and theirs.pins == @game.pins
-    and theirs.moves == @game.moves
-    and mark.hints == @hints_used
-  if not is_same { lay_out(mark.choice, theirs, mark.hints) }
-}
-
-pub fn hear_missed_saves() { @saved.read_again() }
-
-fn lay_out(chosen: Choice, first: Game, hints: Size) {
+// Puts a game on the table, with nothing to undo. It doesn't save.
+pub fn lay_out(chosen: Choice, first: Game, hints: Size) {
   @choice = chosen
   @game = first
   @hints_used = hints
   @history.clear()
   @spotlight = none
   clear_marks()
-}
-
-// A frozen tab can miss another's save. Its own step is then given up, rather than all of theirs.
-fn save() {
-  (chosen, played, hints) = (@choice, @game, @hints_used)
-  seen = @progress.in_place_of(chosen)
-  is_behind = @saved.change(it => {
-    if it.in_place_of(chosen) is some(newest) and newest != seen { return true }
-    it.record(chosen, played, hints)
-    false
-  })
-
-  if is_behind { catch_up() }
 }
 
 pub fn make(move: Move) {

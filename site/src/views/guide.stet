@@ -1,13 +1,13 @@
 // The field guide, which fills up as creatures go by in parades.
 import /site/src/art/figures { Portrait }
 import /site/src/lore { entry, every_creature }
-import /site/src/play
 import /site/src/rules/animals { Creature }
+import /site/src/saving
 import ./panel { Panel }
 
 pub view Guide(on.close) {
   everyone = every_creature()
-  seen = everyone.filter(creature => play.progress.sightings.has(creature))
+  seen = everyone.filter(creature => saving.progress.sightings.has(creature))
   unseen = everyone.filter(creature => not seen.has(creature))
   subtitle =
     "{seen.size} of {everyone.size} spotted. A creature is written up once it's been in a parade."

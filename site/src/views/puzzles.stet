@@ -5,13 +5,13 @@ import /site/src/choices { Strength }
 import /site/src/choosing
 import /site/src/levels { Level }
 import /site/src/play
+import /site/src/saving
 import ./code_box { CodeBox }
 import ./panel { Panel }
 import ./parade { describe_score }
 
 pub view Puzzles(on.close) {
-  subtitle =
-    "{play.progress.scores.size} of {Level.all.size} stops counted. Win without a hint for a star."
+  subtitle = "{saving.progress.scores.size} of {Level.all.size} stops counted. Win without a hint for a star."
 
   <Panel title="Puzzles" subtitle={subtitle} on.close={on.close()}>
     <ol class="stops">
@@ -46,7 +46,7 @@ pub view Puzzles(on.close) {
 }
 
 view Stop(level: Level, ...button) {
-  live score = play.progress.score(level)
+  live score = saving.progress.score(level)
 
   <button
     class="stop plain"
@@ -76,7 +76,7 @@ view Fresh(strength: Strength, ...button) {
       <b>{strength.title}</b>
       <small>
         "{strength.columns} × {strength.rows} tiles"
-        if play.progress.unfinished(strength) is not none { ", under way" }
+        if saving.progress.unfinished(strength) is not none { ", under way" }
       </small>
     </span>
   </button>
