@@ -1,34 +1,20 @@
-// The game that's on the table, and what the player can do to it.
+// The game that's on the table, and the steps that change it. Each step saves.
 import extra/undo { History }
 import ./choices { Choice }
-import ./rules/animals { Creature }
 import ./rules/game { Game, Hint }
 import ./rules/layout { Move }
 import ./rules/shape { Side }
 import ./saving { save }
+import ./selection { clear_spotlight, put_down, refuse }
 import ./sound
 
 pub var choice = saving.progress.current
 pub var game = saving.progress.bookmark(@choice)?.game() else Game(@choice.puzzle())
 var history = History<Game>.new()
 
-// Dragging always swaps. This says what a tap does, for those who can't drag or would rather not.
-pub type Tool = turn | swap | pin
-pub var tool = Tool.turn
-
-// The spot whose tile is waiting for another to swap with.
-pub var picked: Int? = none
-
-// Why the last thing that the player tried was refused. It lasts until they do something else.
-pub type Refusal = pinned(spot: Int) | nothing_pinned | no_room(Side)
-pub var refusal: Refusal? = none
-
 // A hint about a spot lasts until the right tile lies there the right way round.
 pub var hint: Hint? = none
 pub var hints_used: Size = saving.progress.bookmark(@choice)?.hints else 0
-
-// The line of the census whose halves are picked out on the board.
-pub var spotlight: Creature? = none
 
 pub live shape = @game.puzzle.set.shape
 pub live census = @game.puzzle.census
@@ -56,7 +42,7 @@ pub fn lay_out(chosen: Choice, first: Game, hints: Size) {
   @game = first
   @hints_used = hints
   @history.clear()
-  @spotlight = none
+  clear_spotlight()
   clear_marks()
 }
 
@@ -85,11 +71,9 @@ fn finish_move(before: Game) {
   sound.clack()
   if @game.newcomer_since(before) is some(creature) { sound.call(creature.head) }
   @history.record(before)
-  if @is_won { @spotlight = none }
+  if @is_won { clear_spotlight() }
   save()
 }
-
-pub fn refuse(reason: Refusal) { @refusal = reason }
 
 pub fn toggle_pin(spot: Int) {
   before = @game
@@ -141,36 +125,4 @@ fn take_out(spots: [Int]) {
 fn clear_marks() {
   put_down()
   @hint = none
-}
-
-pub fn tap(spot: Int) {
-  if @picked is not none { return pick(spot) }
-  match @tool {
-    :turn => make(:turn(spot, 1))
-    :swap => pick(spot)
-    :pin => toggle_pin(spot)
-  }
-}
-
-// Picks a tile up, or swaps it with the one that's been picked. Picking it twice puts it down.
-pub fn pick(spot: Int) {
-  if @picked is some(first) { return make(:swap(first, spot)) }
-  if @game.is_pinned(spot) { return refuse(:pinned(spot)) }
-  @refusal = none
-  if not @is_won { @picked = spot }
-}
-
-pub fn put_down() {
-  @picked = none
-  @refusal = none
-}
-
-pub fn use_tool(chosen: Tool) {
-  @tool = chosen
-  put_down()
-}
-
-pub fn toggle_spotlight(creature: Creature) {
-  @refusal = none
-  @spotlight = if @spotlight == creature { none } else { creature }
 }

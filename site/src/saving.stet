@@ -1,4 +1,5 @@
 // Keeps the game on the table in the browser's storage, and follows what other tabs save there.
+// This and play.stet import each other. The game begins from the save, so this has to start first.
 import storage
 import ./play
 import ./progress { Progress }

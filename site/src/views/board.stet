@@ -4,6 +4,8 @@ import page
 import extra/sortable/dragging { Point }
 import widgets/shortcuts { Listener }
 import /site/src/play
+import /site/src/selection
+import /site/src/taps
 import ./faces { Face, faces_of }
 import ./hint { HintMarks, UnpinMarks }
 import ./keys
@@ -51,7 +53,7 @@ pub view Board() {
   fn click(spot: Int, event: PointerEvent) {
     is_from_keyboard = event.click_count == 0
     if is_from_keyboard or not @has_dragged {
-      play.tap(spot)
+      taps.tap(spot)
       keys.focus_spot(spot)
     }
 
@@ -74,8 +76,8 @@ pub view Board() {
     if offset.x.hypot(offset.y) >= slip { @has_dragged = true }
     if not @has_dragged { return }
     spot = play.game.layout.spot_of(held.tile)
-    if play.game.is_pinned(spot) { return play.refuse(:pinned(spot)) }
-    play.put_down()
+    if play.game.is_pinned(spot) { return selection.refuse(:pinned(spot)) }
+    selection.put_down()
     @carry = Carry { tile: held.tile, offset, over: spot_under(@drag.pointer) }
   }
 
@@ -125,7 +127,7 @@ view TileButton(face: Face, carry: Carry?, ...button) {
     class.lifted={@offset is not none}
     class.target={@offset is none and carry?.over == face.spot and not face.is_pinned}
     class.pinned={face.is_pinned}
-    class.picked={play.picked == face.spot}
+    class.picked={selection.picked == face.spot}
     aria-label={face.label()}
     style.--column={face.column}
     style.--row={face.row}

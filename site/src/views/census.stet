@@ -4,6 +4,7 @@ import /site/src/art/figures { Portrait }
 import /site/src/play
 import /site/src/rules/animals { Creature }
 import /site/src/rules/census { Line, Standing, count_of }
+import /site/src/selection
 
 pub view CensusList() {
   <section class="census" aria-label="Census">
@@ -27,8 +28,8 @@ view Entry(line: Line) {
     <button
       class="entry plain {@standing.name}"
       class.forbidden={line.wanted == 0}
-      aria-pressed={play.spotlight == line.creature}
-      on.click={play.toggle_spotlight(line.creature)}
+      aria-pressed={selection.spotlight == line.creature}
+      on.click={selection.toggle_spotlight(line.creature)}
     >
       <span class="likeness"><Portrait creature={line.creature} is_awake={@count > 0}/></span>
       <span class="words">

@@ -1,7 +1,9 @@
 // The line of advice and the buttons below the board.
 import icons { Icon }
-import /site/src/play { Refusal }
+import /site/src/play
 import /site/src/rules/shape { Side }
+import /site/src/selection { Refusal }
+import /site/src/taps
 import ./hint { describe_hint, describe_unpinning, place }
 import ./parade { NextButton, parade_delay }
 
@@ -16,13 +18,13 @@ pub view Controls() {
   </p>
   <div class="controls">
     <div class="tools" role="group" aria-label="What a tap does">
-      <button aria-pressed={play.tool == :turn} on.click={play.use_tool(:turn)}>
+      <button aria-pressed={taps.tool == :turn} on.click={taps.use_tool(:turn)}>
         <Icon name={icons.rotate_cw}/>"Turn"
       </button>
-      <button aria-pressed={play.tool == :swap} on.click={play.use_tool(:swap)}>
+      <button aria-pressed={taps.tool == :swap} on.click={taps.use_tool(:swap)}>
         <Icon name={icons.arrow_left_right}/>"Swap"
       </button>
-      <button aria-pressed={play.tool == :pin} on.click={play.use_tool(:pin)}>
+      <button aria-pressed={taps.tool == :pin} on.click={taps.use_tool(:pin)}>
         <Icon name={icons.pin}/>"Pin"
       </button>
     </div>
@@ -41,7 +43,7 @@ pub view Controls() {
       </button>
     }
   </div>
-  if play.tool == :pin { <SlideButtons/> }
+  if taps.tool == :pin { <SlideButtons/> }
 }
 
 // They're never disabled, so that a press that's refused can be told why.
@@ -81,18 +83,18 @@ view Onward() {
 
 fn advice() -> Text {
   if play.is_won { return "The census is complete." }
-  if play.refusal is some(refusal) { return describe_refusal(refusal) }
-  if play.picked is not none { return "Now choose the tile to swap it with." }
+  if selection.refusal is some(refusal) { return describe_refusal(refusal) }
+  if selection.picked is not none { return "Now choose the tile to swap it with." }
   if play.hinted_move is some(move) { return describe_hint(move, play.shape) }
   if play.hint is some(:unpin(spots, is_certain)) {
     return describe_unpinning(spots.size, is_certain)
   }
 
-  if play.spotlight is some(creature) {
+  if selection.spotlight is some(creature) {
     return "Showing {creature.head.name} heads and {creature.body.name} bodies."
   }
 
-  match play.tool {
+  match taps.tool {
     :turn => "Tap a tile to turn it. Drag it onto another to swap."
     :swap => "Tap two tiles to swap them."
     :pin => "Tap a tile to pin or unpin it. The arrows slide the pinned ones."

@@ -3,6 +3,8 @@
 import widgets/shortcuts { Command }
 import /site/src/play
 import /site/src/rules/shape { Edge, Side }
+import /site/src/selection
+import /site/src/taps
 
 pub type TileKey = go(Side) | turn | turn_back | pick | pin
 
@@ -41,7 +43,7 @@ pub fn press_on_tile(key: TileKey, spot: Int, is_repeat: Bool) {
     :turn => play.make(:turn(spot, 1))
     :turn_back => play.make(:turn(spot, 3))
     :pick => {
-      play.pick(spot)
+      taps.pick(spot)
       focus_spot(spot)
     }
     :pin => play.toggle_pin(spot)
@@ -53,7 +55,7 @@ pub fn press_anywhere(key: GameKey, is_repeat: Bool) {
   if is_repeat and key is not :undo | :redo { return }
   match key {
     :slide(side) => play.slide(side)
-    :put_down => play.put_down()
+    :put_down => selection.put_down()
     :hint => play.help()
     :undo => play.undo()
     :redo => play.redo()

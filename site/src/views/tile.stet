@@ -2,7 +2,7 @@
 import /site/src/art/bodies { Body }
 import /site/src/art/heads { Head }
 import /site/src/art/parts { Handkerchief }
-import /site/src/play
+import /site/src/selection
 import ./faces { Face, Rim }
 
 pub view TilePicture(face: Face) {
@@ -34,7 +34,7 @@ view RimPicture(rim: Rim) {
     class="rim"
     class.awake={rim.joint is not none}
     class.unwanted={rim.joint?.is_wanted == false}
-    class.dimmed={play.spotlight?.has(rim.half) == false}
+    class.dimmed={selection.spotlight?.has(rim.half) == false}
     style.--pace={(rim.joint?.seam else 0) % 7}
   >
     if rim.joint is not none { <path class="halo" d="M-56 0A56 82 0 0 0 56 0"/> }
