@@ -9,7 +9,7 @@ import ./progress { Progress }
 import ./sound
 import ./views/board { Board }
 import ./views/controls { Controls }
-import ./views/guide { Guide }
+import ./views/field_guide { FieldGuide }
 import ./views/help { Help }
 import ./views/keys
 import ./views/notebook { Notebook }
@@ -32,7 +32,7 @@ claim never uses choosing.puzzle_for except [choosing.grant]
 claim never uses choosing.deal_fresh except [choosing.puzzle_for]
 claim never uses Random.below except [choosing.deal_fresh]
 
-type Panel = puzzles | guide | help
+type Panel = puzzles | field_guide | help
 
 view Page() {
   var panel: Panel? = none
@@ -53,7 +53,7 @@ view Page() {
         <button on.click={@panel = :puzzles}>
           <Icon name={icons.map}/><span class="label">"Puzzles"</span>
         </button>
-        <button on.click={@panel = :guide}>
+        <button on.click={@panel = :field_guide}>
           <Icon name={icons.book_open}/><span class="label">"Field guide"</span>
         </button>
         <button on.click={@panel = :help}>
@@ -78,7 +78,7 @@ view Page() {
     </main>
     match @panel {
       some(:puzzles) => <Puzzles on.close={@panel = none}/>
-      some(:guide) => <Guide on.close={@panel = none}/>
+      some(:field_guide) => <FieldGuide on.close={@panel = none}/>
       some(:help) => <Help on.close={@panel = none}/>
       none => {}
     }

@@ -105,8 +105,8 @@ pub fn start_over() {
   save()
 }
 
-// Shows a hint, or does what it says if one is showing.
-pub fn help() {
+// The Hint button, which says "Do it" while a hint is showing.
+pub fn show_or_follow_hint() {
   if @hinted_move is some(move) { return make(move) }
   if @hint is some(:unpin(spots, _)) { return take_out(spots) }
   put_down()

@@ -17,7 +17,8 @@ pub data Bookmark {
   moves: Size,
   hints: Size,
   is_won: Bool,
-  // Where its hints were leading, and the spots that they pinned. The oldest saves have neither.
+  // The goal of its hints, under the name that saves have for it, and the spots that they pinned.
+  // The oldest saves have neither.
   guide: List<Piece> = [],
   hinted: List<Int> = [],
   // The spots that the player has pinned.
@@ -60,7 +61,7 @@ pub fn Progress.record(edit self, choice: Choice, game: Game, counted: Size) {
     and mark.moves == game.moves
     and mark.hints == hints
     and mark.is_won == game.is_won()
-    and mark.guide == game.guide.pieces
+    and mark.guide == game.goal.pieces
     and mark.hinted == spots_with(game.pins, :by_hint)
     and mark.pinned == spots_with(game.pins, :by_hand)
 
@@ -107,7 +108,7 @@ pub fn Progress.record(edit self, choice: Choice, game: Game, counted: Size) {
     moves,
     hints: taken,
     is_won,
-    guide: game.guide.pieces,
+    guide: game.goal.pieces,
     hinted: spots_with(game.pins, :by_hint),
     pinned: spots_with(game.pins, :by_hand),
   })
@@ -238,9 +239,9 @@ pub fn Bookmark.game(self) -> Game? {
   }
 
   claim if result is some(game)
-      and Layout.of(@guide) is some(guide)
-      and game.puzzle.is_solved_by(guide) {
-    game.guide == guide and every at in 0..game.pins.size {
+      and Layout.of(@guide) is some(goal)
+      and game.puzzle.is_solved_by(goal) {
+    game.goal == goal and every at in 0..game.pins.size {
       (game.pins[at] == :by_hint)
         == (@hinted.has(at) and @pieces[at] == @guide[at] and not game.is_won())
     }
@@ -255,6 +256,6 @@ pub fn Bookmark.game(self) -> Game? {
 
   var game = try Game.resume(@choice.puzzle(), try Layout.of(@pieces), @moves)
   game.resume_pins(@pinned)
-  if Layout.of(@guide) is some(guide) { game.resume_hints(guide, @hinted) }
+  if Layout.of(@guide) is some(goal) { game.resume_hints(goal, @hinted) }
   game
 }

@@ -16,7 +16,7 @@ type Step =
   | swap(Spot, Spot)
   | pin(Spot)
   | slide(is_rightwards: Bool)
-  | help
+  | press_hint
   | undo
   | redo
   | start_over
@@ -150,18 +150,18 @@ fn rows_of(tiles: [List<Text>]) -> List<List<List<Text>>> {
 fn Model.take_hint(edit self, tab: BrowserTab) {
   @hints += 1
   mark = saved_progress(tab).bookmark(:stop(@level)) else panic("the board isn't saved")
-  guide = mark.guide.map(piece => @halves_of(piece))
+  goal = mark.guide.map(piece => @halves_of(piece))
   allowed = rows_of(@dealt.tiles).filter(row => {
     wins(@level, row) and @clashes(row).all(at => @board.holds[at] == :player)
   })
 
-  out = @clashes(guide)
-  expect allowed.has(guide) and allowed.all(row => @clashes(row).size >= out.size)
+  out = @clashes(goal)
+  expect allowed.has(goal) and allowed.all(row => @clashes(row).size >= out.size)
   expect advice(tab).starts_with("No winning board keeps all these pins") == not out.is_empty()
 
   // A hint's words end with the column of the spot that it's about.
   at = Int(advice(tab).bytes.last_where(byte => byte.is_digit()) else '0') - '1'
-  @aim = if out.is_empty() { :tile(at, guide[at]) } else { :pins(out) }
+  @aim = if out.is_empty() { :tile(at, goal[at]) } else { :pins(out) }
 }
 
 fn Model.clashes(self, row: [List<Text>]) -> List<Int> {
@@ -231,7 +231,7 @@ fn take_step(tab: BrowserTab, edit model: Model, step: Step) {
       tab.press(if is_rightwards { "shift+right" } else { "shift+left" })
       model.slide(if is_rightwards { 1 } else { -1 })
     }
-    :help => {
+    :press_hint => {
       // This clears any refusal from the advice.
       tab.press("escape")
       words = advice(tab)
@@ -323,7 +323,7 @@ fn play_session(steps: [Step]) {
 
   // Each session ends in a win, so that any hint that it took or lost shows on a score.
   while not models[current].is_won() {
-    take_step(tab, edit models[current], :help)
+    take_step(tab, edit models[current], :press_hint)
     compare(tab, models[current])
   }
 }
@@ -334,18 +334,19 @@ test "the page, and what it saves, agree with a plain model after every step" (s
 
 test "they agree through a session that takes every kind of step with a hint on the score" {
   play_session([
-    :turn(0), :help, :swap(0, 2), :undo, :undo, :redo, :start_over, :undo, :change_stop, :help,
-    :help, :undo, :reload, :start_over, :turn_back(1), :change_stop, :help, :reload, :turn(1),
-    :undo, :turn(2), :help, :redo, :choose_again, :change_stop, :turn(1), :turn(1),
+    :turn(0), :press_hint, :swap(0, 2), :undo, :undo, :redo, :start_over, :undo, :change_stop,
+    :press_hint, :press_hint, :undo, :reload, :start_over, :turn_back(1), :change_stop, :press_hint,
+    :reload, :turn(1), :undo, :turn(2), :press_hint, :redo, :choose_again, :change_stop, :turn(1),
+    :turn(1),
   ])
 }
 
 test "they agree through pins, slides, and hints that put pins in and take them out" {
   play_session([
     :slide(true), :pin(0), :turn(0), :swap(0, 1), :swap(2, 0), :slide(false), :slide(true), :pin(2),
-    :slide(true), :slide(false), :undo, :pin(0), :help, :turn(1), :help, :undo, :redo, :start_over,
-    :help, :help, :undo, :redo, :pin(0), :pin(2), :reload, :help, :pin(0), :pin(2), :slide(false),
-    :change_stop, :pin(0), :pin(1), :change_stop, :change_stop,
+    :slide(true), :slide(false), :undo, :pin(0), :press_hint, :turn(1), :press_hint, :undo, :redo,
+    :start_over, :press_hint, :press_hint, :undo, :redo, :pin(0), :pin(2), :reload, :press_hint,
+    :pin(0), :pin(2), :slide(false), :change_stop, :pin(0), :pin(1), :change_stop, :change_stop,
   ])
 }
 
@@ -384,17 +385,18 @@ test "two tabs on one puzzle play one game between them" (steps: SharedSteps) {
 
 test "they do so through Undo, a reload, a win and the game after it" {
   play_shared_session([
-    (false, :turn(0)), (true, :swap(0, 2)), (false, :undo), (true, :undo), (false, :help),
-    (true, :redo), (true, :start_over), (false, :reload), (false, :help), (false, :help),
-    (true, :help), (true, :help), (true, :help), (true, :help), (true, :help), (true, :help),
-    (false, :start_over), (true, :turn(1)),
+    (false, :turn(0)), (true, :swap(0, 2)), (false, :undo), (true, :undo), (false, :press_hint),
+    (true, :redo), (true, :start_over), (false, :reload), (false, :press_hint),
+    (false, :press_hint), (true, :press_hint), (true, :press_hint), (true, :press_hint),
+    (true, :press_hint), (true, :press_hint), (true, :press_hint), (false, :start_over),
+    (true, :turn(1)),
   ])
 }
 
 test "they do so through pins, a slide and a hint that takes pins out" {
   play_shared_session([
-    (false, :help), (true, :pin(0)), (false, :turn(0)), (false, :slide(true)), (true, :undo),
-    (true, :pin(0)), (true, :pin(2)), (false, :help), (true, :help), (true, :help), (false, :help),
-    (false, :help), (true, :start_over),
+    (false, :press_hint), (true, :pin(0)), (false, :turn(0)), (false, :slide(true)), (true, :undo),
+    (true, :pin(0)), (true, :pin(2)), (false, :press_hint), (true, :press_hint),
+    (true, :press_hint), (false, :press_hint), (false, :press_hint), (true, :start_over),
   ])
 }

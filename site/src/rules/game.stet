@@ -1,8 +1,8 @@
 // A puzzle that's being played.
 import ./animals { Creature }
 import ./census { count_of }
-import ./guides { choose_guide }
-import ./hints { distance, first_wrong_spot, step_toward }
+import ./goals { choose_goal }
+import ./distances { distance, first_wrong_spot, step_toward }
 import ./layout { Layout, Move }
 import ./pins { Pin, keeps_hinted, keeps_pins, no_pins, pins_against }
 import ./puzzle { Puzzle }
@@ -13,18 +13,18 @@ import ./slide { has_room, slid_layout, slid_pins, stride }
 // solution keeps them all, and otherwise none was found.
 pub type Hint = place(spot: Int) | unpin(spots: List<Int>, is_certain: Bool)
 
-// `guide` is the solution that hints lead to.
+// `goal` is the solution that hints lead to.
 pub type Game {
   pub readonly puzzle: Puzzle,
   pub readonly layout: Layout,
   pub readonly moves: Int,
   pub readonly pins: List<Pin>,
-  pub readonly guide: Layout,
+  pub readonly goal: Layout,
 }
   claim @puzzle.set.fits(@layout)
-  claim @puzzle.is_solved_by(@guide)
+  claim @puzzle.is_solved_by(@goal)
   claim @pins.size == @layout.size()
-  claim keeps_hinted(@guide, @layout, @pins)
+  claim keeps_hinted(@goal, @layout, @pins)
   // A board that's won has no pins.
   claim if @puzzle.is_solved_by(@layout) {
     every pin in @pins { pin == :loose }
@@ -36,7 +36,7 @@ pub fn Game.new(puzzle: Puzzle) -> Game {
   claim not result.has_pins()
 
   pins = no_pins(puzzle.start.size())
-  Game { puzzle, layout: puzzle.start, moves: 0, pins, guide: puzzle.solution }
+  Game { puzzle, layout: puzzle.start, moves: 0, pins, goal: puzzle.solution }
 }
 
 // Takes up a saved game. Returns none if the layout is for a board of another size.
@@ -47,7 +47,7 @@ pub fn Game.resume(puzzle: Puzzle, layout: Layout, moves: Int) -> Game? {
   }
 
   if puzzle.set.fits(layout) {
-    Game { puzzle, layout, moves, pins: no_pins(layout.size()), guide: puzzle.solution }
+    Game { puzzle, layout, moves, pins: no_pins(layout.size()), goal: puzzle.solution }
   } else {
     none
   }
@@ -64,26 +64,26 @@ pub fn Game.resume_pins(edit self, pinned: [Int]) {
   @pins = List.filled_by(@pins.size, at => if pinned.has(at) { Pin.by_hand } else { Pin.loose })
 }
 
-// Takes up a saved game's hints. They're ignored unless `guide` is a solution. A save from before
+// Takes up a saved game's hints. They're ignored unless `goal` is a solution. A save from before
 // there were pins also lists spots whose tiles never got there, or have left, and those get no pin.
-pub fn Game.resume_hints(edit self, guide: Layout, hinted: [Int]) {
+pub fn Game.resume_hints(edit self, goal: Layout, hinted: [Int]) {
   proved require every pin in @pins { pin != :by_hint }
-  claim identical(self, Game { ..old self, guide: @guide, pins: @pins })
-  claim if @puzzle.is_solved_by(guide) { @guide == guide } else { identical(self, old self) }
+  claim identical(self, Game { ..old self, goal: @goal, pins: @pins })
+  claim if @puzzle.is_solved_by(goal) { @goal == goal } else { identical(self, old self) }
   claim every at in 0..@pins.size {
     @pins[at]
-      == if @puzzle.is_solved_by(guide)
+      == if @puzzle.is_solved_by(goal)
           and not @is_won()
           and hinted.has(at)
-          and @layout.pieces[at] == guide.pieces[at] {
+          and @layout.pieces[at] == goal.pieces[at] {
             :by_hint
           } else {
             old @pins[at]
           }
   }
 
-  if not @puzzle.is_solved_by(guide) { return }
-  @guide = guide
+  if not @puzzle.is_solved_by(goal) { return }
+  @goal = goal
   for spot in 0..@pins.size {
     if hinted.has(spot) { _ = @pin_if_placed(spot) }
   }
@@ -177,7 +177,7 @@ pub fn Game.play(edit self, move: Move) -> Bool {
   claim @is_won() or @pins == old @pins
 
   claim if not result { identical(self, old self) }
-  claim @puzzle == old @puzzle and @guide == old @guide
+  claim @puzzle == old @puzzle and @goal == old @goal
 
   if not @layout.allows(move) or @pin_against(move) is not none or @is_won() { return false }
   @layout = @layout.after(move)
@@ -195,7 +195,7 @@ pub fn Game.slide(edit self, side: Side) -> Bool {
     })
 
   claim if result { @moves == old @moves + 1 } else { identical(self, old self) }
-  claim @puzzle == old @puzzle and @guide == old @guide
+  claim @puzzle == old @puzzle and @goal == old @goal
 
   // Each pinned tile goes to the next spot with its pin, and there are no other pins.
   claim every spot in 0..shape.size() {
@@ -260,15 +260,15 @@ spec fn Game.hint_wins(self, spot: Int) -> Bool {
   @puzzle.set.shape.has(spot) and @hint_for(spot) is some(move) and @is_won_by(move)
 }
 
-// The guide becomes the best solution that's found for the pins. It never changes from one that
+// The goal becomes the best solution that's found for the pins. It never changes from one that
 // keeps them all to one that doesn't, or that's further away, so hints can't go round in circles.
 // A win that's one move away counts as the nearest of all, whatever its distance.
 pub fn Game.choose_hint(edit self) -> Hint? {
-  claim identical(self, Game { ..old self, guide: @guide })
+  claim identical(self, Game { ..old self, goal: @goal })
   claim (result is none) == @is_won()
-  claim if keeps_pins(old @guide, @layout, @pins) {
+  claim if keeps_pins(old @goal, @layout, @pins) {
     result is not some(:unpin(_, _))
-      and (distance(@layout, @guide) <= distance(@layout, old @guide)
+      and (distance(@layout, @goal) <= distance(@layout, old @goal)
         or (result is some(:place(spot)) and @hint_wins(spot)))
   }
 
@@ -278,17 +278,17 @@ pub fn Game.choose_hint(edit self) -> Hint? {
   }
 
   claim if result is some(:place(spot)) {
-    keeps_pins(@guide, @layout, @pins)
+    keeps_pins(@goal, @layout, @pins)
       and @puzzle.set.shape.has(spot)
       and @hint_for(spot) is not none
   }
 
-  // It marks just the pins that the guide needs out, and never one that a hint put in.
+  // It marks just the pins that the goal needs out, and never one that a hint put in.
   claim if result is some(:unpin(spots, _)) {
     not spots.is_empty()
       and (every spot in spots { @pins.get(spot) == :by_hand })
       and every at in 0..@pins.size {
-        spots.has(at) == (@pins[at] != :loose and @guide.pieces[at] != @layout.pieces[at])
+        spots.has(at) == (@pins[at] != :loose and @goal.pieces[at] != @layout.pieces[at])
       }
   }
 
@@ -303,15 +303,15 @@ pub fn Game.choose_hint(edit self) -> Hint? {
 
   if @is_won() { return none }
   if @winning_move() is some(move) {
-    @guide = @layout.after(move)
-    return :place(try first_wrong_spot(@layout, @guide))
+    @goal = @layout.after(move)
+    return :place(try first_wrong_spot(@layout, @goal))
   }
 
-  chosen = choose_guide(@puzzle, @layout, @pins, @guide)
-  @guide = chosen.solution
-  spots = pins_against(@guide, @layout, @pins)
+  chosen = choose_goal(@puzzle, @layout, @pins, @goal)
+  @goal = chosen.solution
+  spots = pins_against(@goal, @layout, @pins)
   if not spots.is_empty() { return :unpin(spots, chosen.is_hopeless) }
-  :place(try first_wrong_spot(@layout, @guide))
+  :place(try first_wrong_spot(@layout, @goal))
 }
 
 // Takes out the pins that a hint has marked.
@@ -329,48 +329,45 @@ pub fn Game.unpin(edit self, spots: [Int]) {
 // Pins the tile that a hint was about, if it has reached its place. Returns whether it has.
 pub fn Game.pin_if_placed(edit self, spot: Int) -> Bool {
   require @puzzle.set.shape.has(spot)
-  claim result == (@layout.pieces[spot] == @guide.pieces[spot])
+  claim result == (@layout.pieces[spot] == @goal.pieces[spot])
   claim identical(self, Game { ..old self, pins: @pins })
   claim every at in 0..@pins.size {
     @pins[at] == if at == spot and result and not @is_won() { :by_hint } else { old @pins[at] }
   }
 
-  if @layout.pieces[spot] != @guide.pieces[spot] { return false }
+  if @layout.pieces[spot] != @goal.pieces[spot] { return false }
   if not @is_won() { @pins[spot] = :by_hint }
   true
 }
 
-// The next move for this spot, or none once it matches the guide.
+// The next move for this spot, or none once it matches the goal.
 pub fn Game.hint_for(self, spot: Int) -> Move? {
   require @puzzle.set.shape.has(spot)
-  claim (result is none) == (@layout.pieces[spot] == @guide.pieces[spot])
+  claim (result is none) == (@layout.pieces[spot] == @goal.pieces[spot])
   claim if result is some(move) {
-    @layout.allows(move) and distance(@layout.after(move), @guide) < distance(@layout, @guide)
+    @layout.allows(move) and distance(@layout.after(move), @goal) < distance(@layout, @goal)
   }
 
-  // It never disturbs a tile that already matches the guide.
+  // It never disturbs a tile that already matches the goal.
   claim if result is some(move) {
     every at in 0..@layout.size() {
-      @layout.pieces[at] != @guide.pieces[at]
-        or @layout.after(move).pieces[at] == @layout.pieces[at]
+      @layout.pieces[at] != @goal.pieces[at] or @layout.after(move).pieces[at] == @layout.pieces[at]
     }
   }
 
-  // While the guide keeps the pins, none is in its way.
-  claim if result is some(move) and keeps_pins(@guide, @layout, @pins) {
-    @pin_against(move) is none
-  }
+  // While the goal keeps the pins, none is in its way.
+  claim if result is some(move) and keeps_pins(@goal, @layout, @pins) { @pin_against(move) is none }
 
   // A swap fetches this spot's tile, and a turn finishes it, so a hint is two moves at most.
   claim if result is some(move) {
     match move {
-      :swap(_, _) => @layout.pieces[spot].tile != @guide.pieces[spot].tile
-        and @layout.after(move).pieces[spot].tile == @guide.pieces[spot].tile
-      :turn(_, _) => @layout.after(move).pieces[spot] == @guide.pieces[spot]
+      :swap(_, _) => @layout.pieces[spot].tile != @goal.pieces[spot].tile
+        and @layout.after(move).pieces[spot].tile == @goal.pieces[spot].tile
+      :turn(_, _) => @layout.after(move).pieces[spot] == @goal.pieces[spot]
     }
   }
 
-  step_toward(@layout, @guide, spot)
+  step_toward(@layout, @goal, spot)
 }
 
 // The page doesn't call this. It's here for its claim, which says that from wherever a game stands,
@@ -386,10 +383,9 @@ fn after_following_hints(start: Game) -> (Game, Int) {
     invariant game.layout.size() == start.layout.size()
     invariant game.moves == start.moves
       or (game.is_won() and game.moves <= limit)
-      or (keeps_pins(game.guide, game.layout, game.pins)
-        and game.moves + distance(game.layout, game.guide) <= limit)
-    invariant unpinnings == 0
-      or (unpinnings == 1 and keeps_pins(game.guide, game.layout, game.pins))
+      or (keeps_pins(game.goal, game.layout, game.pins)
+        and game.moves + distance(game.layout, game.goal) <= limit)
+    invariant unpinnings == 0 or (unpinnings == 1 and keeps_pins(game.goal, game.layout, game.pins))
 
     match hint {
       :unpin(spots, _) => {
@@ -398,8 +394,8 @@ fn after_following_hints(start: Game) -> (Game, Int) {
       }
       :place(spot) => while game.hint_for(spot) is some(move) and game.play(move) {
         invariant game.layout.size() == start.layout.size()
-          and keeps_pins(game.guide, game.layout, game.pins)
-        invariant game.moves + distance(game.layout, game.guide) <= limit
+          and keeps_pins(game.goal, game.layout, game.pins)
+        invariant game.moves + distance(game.layout, game.goal) <= limit
           or (game.hint_wins(spot) and not game.is_won() and game.moves < limit)
           or (game.is_won() and game.moves <= limit)
 

@@ -2,7 +2,7 @@
 // work. Nothing here is trusted, since the game checks what's found.
 import ./animals { Creature, Half, join }
 import ./fitting { few_loose }
-import ./hints { gap }
+import ./distances { gap }
 import ./layout { Layout, Piece, Turns }
 import ./puzzle { Puzzle }
 import ./shape { Edge, Side }

@@ -1,6 +1,6 @@
 import /site/src/choices { Choice }
 import /site/src/levels { Level }
-import ./hints { distance }
+import ./distances { distance }
 import ./layout { Move }
 
 // Every arrangement of the tiles, with no cleverness.

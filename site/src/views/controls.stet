@@ -37,7 +37,7 @@ pub view Controls() {
     if play.is_won {
       <Onward/>
     } else {
-      <button class="hint-button" on.click={play.help()}>
+      <button class="hint-button" on.click={play.show_or_follow_hint()}>
         <Icon name={icons.lightbulb}/>
         if play.hint is none { "Hint" } else { "Do it" }
       </button>

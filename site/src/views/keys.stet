@@ -56,7 +56,7 @@ pub fn press_anywhere(key: GameKey, is_repeat: Bool) {
   match key {
     :slide(side) => play.slide(side)
     :put_down => selection.put_down()
-    :hint => play.help()
+    :hint => play.show_or_follow_hint()
     :undo => play.undo()
     :redo => play.redo()
   }

@@ -52,8 +52,8 @@ fn headline(choice: Choice) -> Str {
 }
 
 pub fn describe_score(moves: Int, hints: Int) -> Text {
-  help = if hints == 0 { "no hints" } else { hints.with_noun("hint", "hints") }
-  "{moves.with_noun("move", "moves")}, {help}"
+  hints_taken = if hints == 0 { "no hints" } else { hints.with_noun("hint", "hints") }
+  "{moves.with_noun("move", "moves")}, {hints_taken}"
 }
 
 pub view NextButton(...button) {

@@ -1,4 +1,4 @@
-// The steps that lead from one layout to another.
+// How far one layout is from another, and the moves that bring it nearer.
 import ./layout { Layout, Move, Piece }
 
 // A piece is 0 from its goal if it's right, 1 if it only needs turning, and 2 if it's the wrong

@@ -5,7 +5,7 @@ import /site/src/rules/animals { Creature }
 import /site/src/saving
 import ./panel { Panel }
 
-pub view Guide(on.close) {
+pub view FieldGuide(on.close) {
   everyone = every_creature()
   seen = everyone.filter(creature => saving.progress.sightings.has(creature))
   unseen = everyone.filter(creature => not seen.has(creature))

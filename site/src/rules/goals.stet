@@ -1,6 +1,6 @@
 // Chooses the solution that hints lead to, given the tiles that are pinned.
 import ./fitting { fit_around, wins_keeping }
-import ./hints { distance }
+import ./distances { distance }
 import ./layout { Layout }
 import ./pins { Pin, keeps_hinted, keeps_pins, pins_against, spots_with }
 import ./puzzle { Puzzle }
@@ -10,17 +10,17 @@ import ./search
 const max_tries = 4_000_000
 
 // `is_hopeless` is true only if it's certain that no solution keeps all the pins.
-pub data Guide { solution: Layout, is_hopeless: Bool = false }
+pub data Goal { solution: Layout, is_hopeless: Bool = false }
 
 // Looks for the nearest solution that keeps every pin, or else for one that keeps as many as it
 // can. `known` is the one that hints have been leading to.
-pub fn choose_guide(
+pub fn choose_goal(
   puzzle: Puzzle,
   layout: Layout,
   pins: [Pin],
   known: Layout,
   tries: Int = max_tries,
-) -> Guide {
+) -> Goal {
   require puzzle.set.fits(layout) and pins.size == layout.size()
   require puzzle.is_solved_by(known)
   proved require keeps_hinted(known, layout, pins)
@@ -43,23 +43,23 @@ pub fn choose_guide(
   is_pinned = pins.map(pin => pin != :loose)
   for candidate in [known, puzzle.solution] {
     if wins_keeping(puzzle, candidate, layout, is_pinned) {
-      return Guide { solution: nearer_than(candidate, puzzle, layout, is_pinned) }
+      return Goal { solution: nearer_than(candidate, puzzle, layout, is_pinned) }
     }
   }
 
   var tries_left = tries
   fit = fit_around(puzzle, layout, is_pinned, edit tries_left)
   if fit is :found(found) {
-    return Guide { solution: nearer_than(found, puzzle, layout, is_pinned) }
+    return Goal { solution: nearer_than(found, puzzle, layout, is_pinned) }
   }
 
   // The player may still be close to a solution that this search didn't get to.
   if fit == :gave_up and nearest(puzzle, layout, is_pinned, 2 * layout.size() + 1) is some(near) {
-    return Guide { solution: near }
+    return Goal { solution: near }
   }
 
   solution = keeping_more_than(known, puzzle, layout, pins, edit tries_left) else known
-  Guide { solution, is_hopeless: fit == :impossible }
+  Goal { solution, is_hopeless: fit == :impossible }
 }
 
 fn nearer_than(known: Layout, puzzle: Puzzle, layout: Layout, is_pinned: [Bool]) -> Layout {

@@ -14,19 +14,19 @@ fn clashes(solution: Layout, layout: Layout, pins: [Pin]) -> List<Int> {
     .filter(at => pins[at] != :loose and solution.pieces[at] != layout.pieces[at])
 }
 
-// Compares the guide with the best of all the solutions that keep the hints' own pins.
-fn check_guide(puzzle: Puzzle, solutions: [Layout], layout: Layout, pins: [Pin]) {
+// Compares the goal with the best of all the solutions that keep the hints' own pins.
+fn check_goal(puzzle: Puzzle, solutions: [Layout], layout: Layout, pins: [Pin]) {
   allowed = solutions.filter(one => clashes(one, layout, pins).all(at => pins[at] == :by_hand))
-  guide = choose_guide(puzzle, layout, pins, allowed.last() else return)
-  expect allowed.has(guide.solution)
+  goal = choose_goal(puzzle, layout, pins, allowed.last() else return)
+  expect allowed.has(goal.solution)
 
   fewest = allowed.map(one => clashes(one, layout, pins).size).min()
-  expect clashes(guide.solution, layout, pins).size == fewest
-  expect guide.is_hopeless == (fewest != 0)
+  expect clashes(goal.solution, layout, pins).size == fewest
+  expect goal.is_hopeless == (fewest != 0)
 
   keeping = allowed.filter(one => clashes(one, layout, pins).is_empty())
   if keeping.map(one => distance(layout, one)).min() is some(least) {
-    expect distance(layout, guide.solution) == least
+    expect distance(layout, goal.solution) == least
   }
 }
 
@@ -38,9 +38,9 @@ test "on a small board, any pins get the nearest solution that keeps them, or th
   for layout in [puzzle.start, puzzle.solution.after(:swap(0, 1)).after(:turn(1, 1))] {
     for is_pinned in all_subsets(layout.size()) {
       var pins = by_hand(is_pinned)
-      check_guide(puzzle, solutions, layout, pins)
+      check_goal(puzzle, solutions, layout, pins)
       pins[is_pinned.find(true) else continue] = :by_hint
-      check_guide(puzzle, solutions, layout, pins)
+      check_goal(puzzle, solutions, layout, pins)
     }
   }
 }
@@ -50,23 +50,23 @@ test "on a large board that's all pinned, two slips from a solution, only those 
   mine = upside_down(puzzle.solution)
   layout = mine.after(:swap(0, 4)).after(:turn(7, 1))
   pins = List.filled(layout.size(), Pin.by_hand)
-  guide = choose_guide(puzzle, layout, pins, puzzle.solution)
-  expect guide.is_hopeless and 1 <= clashes(guide.solution, layout, pins).size <= 3
+  goal = choose_goal(puzzle, layout, pins, puzzle.solution)
+  expect goal.is_hopeless and 1 <= clashes(goal.solution, layout, pins).size <= 3
 }
 
 test "a search that gives up doesn't call the pins hopeless, and still has a solution to lead to" {
   puzzle = Level.green.puzzle()
   pins = by_hand(List.filled_by(12, at => at == 5 or at == 6))
-  guide = choose_guide(puzzle, puzzle.start, pins, puzzle.solution, tries: 0)
-  expect guide == Guide { solution: puzzle.solution, is_hopeless: false }
-  expect not clashes(guide.solution, puzzle.start, pins).is_empty()
+  goal = choose_goal(puzzle, puzzle.start, pins, puzzle.solution, tries: 0)
+  expect goal == Goal { solution: puzzle.solution, is_hopeless: false }
+  expect not clashes(goal.solution, puzzle.start, pins).is_empty()
 }
 
 test "a search that gives up still finds a solution that keeps the pins and is a move away" {
   puzzle = Level.green.puzzle()
   mine = upside_down(puzzle.solution)
   pins = by_hand(List.filled_by(12, at => at == 5))
-  expect choose_guide(puzzle, mine.after(:swap(0, 1)), pins, puzzle.solution, tries: 0).solution
+  expect choose_goal(puzzle, mine.after(:swap(0, 1)), pins, puzzle.solution, tries: 0).solution
     == mine
 }
 
