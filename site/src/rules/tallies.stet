@@ -13,20 +13,27 @@ part proofs/tallies
 // `other` is the edge that faces it, which is itself on the rim, since no half joins its own kind.
 pub data Check { edge: Edge, other: Edge, is_of_seam: Bool }
 
-// The counts are numbered, so that a search can keep them in a list.
-pub const tally_count = 49
+// The counts are numbered, so that a search can keep them in a list. They come in this order:
+// - the seams that make each creature, by its head and then by its body;
+// - the seams that make nothing;
+// - the spare halves of each animal, with its heads before its bodies.
+const animal_count = Animal.all.size
+const part_count = Part.all.size
+const empty_seams_tally = animal_count * animal_count
+const first_spare_tally = empty_seams_tally + 1
+pub const tally_count = first_spare_tally + animal_count * part_count
 
 // Which count this adds to, given the two halves that meet there. A half that's joined adds to
 // none.
 pub fn tally_of(is_of_seam: Bool, half: Half, other: Half) -> Int? {
   if half.part == other.part {
-    if is_of_seam { 36 } else { 37 + 2 * Int(half.animal) + Int(half.part) }
+    if is_of_seam { empty_seams_tally } else { first_spare_tally + part_count * Int(half.animal) + Int(half.part) }
   } else if not is_of_seam {
     none
   } else if half.part == :head {
-    6 * Int(half.animal) + Int(other.animal)
+    animal_count * Int(half.animal) + Int(other.animal)
   } else {
-    6 * Int(other.animal) + Int(half.animal)
+    animal_count * Int(other.animal) + Int(half.animal)
   }
 }
 

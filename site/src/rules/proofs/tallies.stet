@@ -7,6 +7,8 @@ spec fn outcomes(set: TileSet, layout: Layout) -> [Creature?] {
   set.shape.seams().map(seam => set.creature_at(layout, seam))
 }
 
+// These two number the counts again, apart from `tally_of`, so that a slip there fails the proof.
+// There are 36 creatures, then the empty seams at 36, and then the spare halves from 37.
 spec fn seam_tally(made: Creature?) -> Int {
   if made is some(creature) { 6 * Int(creature.head) + Int(creature.body) } else { 36 }
 }
