@@ -1,6 +1,7 @@
-// Finds out whether any solution leaves certain tiles as they lie. A yes can be checked, but a no
-// can't, so this search is proved to miss nothing.
+// Finds out whether any solution leaves the pinned tiles as they lie. A yes can be checked, but a
+// no can't, so this search is proved to miss nothing.
 import ./layout { Layout, Piece, Turns }
+import ./pins { Pin, keeps_pins, pins_against }
 import ./puzzle { Puzzle }
 import ./shape { Edge, Shape, Side }
 import ./tallies {
@@ -8,32 +9,41 @@ import ./tallies {
 }
 import ./tiles { TileSet }
 
-// With this many tiles loose, or fewer, a search never gives up.
-pub const few_loose = 6
+// The page waits for a hint, so all of its calls of `fit_around` share this many tries.
+pub const max_fitting_tries = 4_000_000
+
+// With this many tiles loose, or fewer, neither this search nor search.stet's gives up.
+const few_loose = 6
+
+pub fn may_give_up(pins: [Pin]) -> Bool { pins.count(pin => pin == :loose) > few_loose }
 
 pub type Fit = found(Layout) | impossible | gave_up
 
-// `is_kept` goes by spot. Each piece that's tried takes one from `tries_left`.
-pub fn fit_around(puzzle: Puzzle, layout: Layout, is_kept: [Bool], edit tries_left: Int) -> Fit {
-  require puzzle.set.fits(layout) and is_kept.size == layout.size()
-  claim if result is :found(solution) { wins_keeping(puzzle, solution, layout, is_kept) }
+// Each piece that's tried takes one from `tries_left`.
+pub fn fit_around(puzzle: Puzzle, layout: Layout, pins: [Pin], edit tries_left: Int) -> Fit {
+  require puzzle.set.fits(layout) and pins.size == layout.size()
+  claim if result is :found(solution) { wins_keeping(puzzle, solution, layout, pins) }
   claim if result == :impossible {
-    every other: Layout { not wins_keeping(puzzle, other, layout, is_kept) }
+    every other: Layout { not wins_keeping(puzzle, other, layout, pins) }
   }
 
-  claim if is_kept.count(kept => not kept) <= 6 { result != :gave_up }
+  claim if pins.count(pin => pin == :loose) <= 6 { result != :gave_up }
 
   var trial = Trial {
-    pieces: List.filled_by(layout.size(), at => if is_kept[at] { layout.pieces[at] } else { none }),
-    is_used: List.filled_by(layout.size(), tile => is_kept[layout.spot_of(tile)]),
+    pieces: List.filled_by(layout.size(), at => if pins[at] == :loose {
+      none
+    } else {
+      layout.pieces[at]
+    }),
+    is_used: List.filled_by(layout.size(), tile => pins[layout.spot_of(tile)] != :loose),
     allowance: tallies_of(puzzle),
     tries_left,
-    may_give_up: is_kept.count(kept => not kept) > few_loose,
+    may_give_up: may_give_up(pins),
   }
 
-  checks = checks_in_order(puzzle.set.shape, is_kept)
+  checks = checks_in_order(puzzle.set.shape, pins)
   prove every goal: Layout {
-    if wins_keeping(puzzle, goal, layout, is_kept) { trial.leads_to(goal, puzzle.set, checks, 0) }
+    if wins_keeping(puzzle, goal, layout, pins) { trial.leads_to(goal, puzzle.set, checks, 0) }
   } by {
     solutions_tally_alike(puzzle, goal, checks)
   }
@@ -45,25 +55,18 @@ pub fn fit_around(puzzle: Puzzle, layout: Layout, is_kept: [Bool], edit tries_le
     :gave_up => :gave_up
     :passed => {
       found = Layout.of(trial.pieces.filter_map(piece => piece)) else panic("a tile was doubled")
-      if not wins_keeping(puzzle, found, layout, is_kept) { panic("what was found doesn't win") }
+      if not wins_keeping(puzzle, found, layout, pins) { panic("what was found doesn't win") }
       :found(found)
     }
   }
 }
 
-// Whether `other` wins, and has the same pieces as `layout` on the spots that are kept.
-pub fn wins_keeping(puzzle: Puzzle, other: Layout, layout: Layout, is_kept: [Bool]) -> Bool {
-  require puzzle.set.fits(layout) and is_kept.size == layout.size()
-  claim result
-    == (puzzle.is_solved_by(other)
-      and every at in 0..is_kept.size { not is_kept[at] or other.pieces[at] == layout.pieces[at] })
+// Whether `other` wins, and leaves each pinned tile of `layout` as it lies.
+pub fn wins_keeping(puzzle: Puzzle, other: Layout, layout: Layout, pins: [Pin]) -> Bool {
+  require puzzle.set.fits(layout) and pins.size == layout.size()
+  claim result == (puzzle.is_solved_by(other) and keeps_pins(other, layout, pins))
 
-  if not puzzle.is_solved_by(other) { return false }
-  for at, kept in is_kept {
-    if kept and other.pieces[at] != layout.pieces[at] { return false }
-  }
-
-  true
+  puzzle.is_solved_by(other) and pins_against(other, layout, pins).is_empty()
 }
 
 // A board that's partly laid. `pieces` goes by spot, and `is_used` by tile. `allowance` says how
@@ -158,19 +161,19 @@ fn Trial.fill(edit self, set: TileSet, checks: [Check], next: Size, spot: Int) -
   :stuck
 }
 
-// Any order gives the same verdict. This one grows the board out from the kept tiles, so that a
+// Any order gives the same verdict. This one grows the board out from the pinned tiles, so that a
 // wrong piece soon meets a check that rules it out.
-fn checks_in_order(shape: Shape, is_kept: [Bool]) -> List<Check> {
+fn checks_in_order(shape: Shape, pins: [Pin]) -> List<Check> {
   claim is_permutation(result, checks_of(shape))
 
-  rank = ranks(shape, is_kept)
+  rank = ranks(shape, pins)
   checks_of(shape).sorted_by(check => max(rank[check.edge.spot], rank[check.other.spot]))
 }
 
 // When each spot is filled. The next is the one with the most neighbors, and then the leftmost.
-fn ranks(shape: Shape, is_kept: [Bool]) -> List<Int> {
-  var rank: List<Int?> = is_kept.map(kept => if kept { 0 } else { none })
-  var waiting = List.filled_by(shape.size(), spot => spot).filter(spot => not is_kept[spot])
+fn ranks(shape: Shape, pins: [Pin]) -> List<Int> {
+  var rank: List<Int?> = pins.map(pin => if pin == :loose { none } else { 0 })
+  var waiting = List.filled_by(shape.size(), spot => spot).filter(spot => pins[spot] == :loose)
   for turn in 1..=waiting.size {
     best = waiting.max_by(spot => {
       neighbors = Side.all.count(side => {

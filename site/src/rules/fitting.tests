@@ -40,9 +40,14 @@ fn add_solutions(puzzle: Puzzle, laid: [Piece], made: [Creature], edit found: Li
   }
 }
 
-// Every choice of some of a board's spots.
-pub fn all_subsets(size: Size) -> List<List<Bool>> {
-  List.filled_by(2.pow(size), bits => List.filled_by(size, at => bits / 2.pow(at) % 2 == 1))
+// The player's pins, on the spots that pass the test.
+pub fn pins_where(size: Size, is_pinned: fn(Int) -> Bool) -> List<Pin> {
+  List.filled_by(size, at => if is_pinned(at) { Pin.by_hand } else { Pin.loose })
+}
+
+// Every way for the player to pin a board.
+pub fn all_pinnings(size: Size) -> List<List<Pin>> {
+  List.filled_by(2.pow(size), bits => pins_where(size, at => bits / 2.pow(at) % 2 == 1))
 }
 
 test "on a small board, it finds a solution exactly when one keeps those tiles" {
@@ -54,15 +59,15 @@ test "on a small board, it finds a solution exactly when one keeps those tiles" 
     puzzle.solution.after(:turn(1, 1)),
     puzzle.solution.after(:swap(0, 1)),
   ] {
-    for is_kept in all_subsets(layout.size()) {
+    for pins in all_pinnings(layout.size()) {
       keeping = solutions.filter(solution => {
         List
-          .filled_by(is_kept.size, at => at)
-          .all(at => not is_kept[at] or solution.pieces[at] == layout.pieces[at])
+          .filled_by(pins.size, at => at)
+          .all(at => pins[at] == :loose or solution.pieces[at] == layout.pieces[at])
       })
 
       var tries_left = 0
-      match fit_around(puzzle, layout, is_kept, edit tries_left) {
+      match fit_around(puzzle, layout, pins, edit tries_left) {
         :found(solution) => expect keeping.has(solution)
         :impossible => expect keeping.is_empty()
         :gave_up => expect false
@@ -74,8 +79,8 @@ test "on a small board, it finds a solution exactly when one keeps those tiles" 
 test "on the largest board, it needs no tries to spare for six loose tiles, and does for seven" {
   puzzle = Level.green.puzzle()
   var tries_left = 0
-  expect fit_around(puzzle, puzzle.solution, List.filled_by(12, at => at >= 6), edit tries_left)
+  expect fit_around(puzzle, puzzle.solution, pins_where(12, at => at >= 6), edit tries_left)
     is :found(_)
-  expect fit_around(puzzle, puzzle.solution, List.filled_by(12, at => at >= 7), edit tries_left)
+  expect fit_around(puzzle, puzzle.solution, pins_where(12, at => at >= 7), edit tries_left)
     == :gave_up
 }

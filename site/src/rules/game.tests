@@ -1,6 +1,6 @@
 import /site/src/choices { Choice }
 import /site/src/levels { Level }
-import ./fitting { all_solutions, fit_around }
+import ./fitting { all_solutions, fit_around, pins_where }
 import ./layout { Piece, Turns, in_order }
 import ./puzzle { square_puzzle }
 import ./search { upside_down }
@@ -62,8 +62,8 @@ fn winning_boards(puzzle: Puzzle) -> List<Layout> {
   var found: List<Layout> = [puzzle.solution, upside_down(puzzle.solution)]
   for spot in 0..size {
     var tries_left = 100_000
-    is_kept = List.filled_by(size, at => at == spot)
-    if fit_around(puzzle, puzzle.start, is_kept, edit tries_left) is :found(one) { found.push(one) }
+    pins = pins_where(size, at => at == spot)
+    if fit_around(puzzle, puzzle.start, pins, edit tries_left) is :found(one) { found.push(one) }
   }
 
   found

@@ -1,13 +1,10 @@
 // Chooses the solution that hints lead to, given the tiles that are pinned.
-import ./fitting { fit_around, wins_keeping }
+import ./fitting { fit_around, max_fitting_tries, wins_keeping }
 import ./distances { distance }
 import ./layout { Layout }
 import ./pins { Pin, keeps_hinted, keeps_pins, pins_against, spots_with }
 import ./puzzle { Puzzle }
 import ./search
-
-// The page waits for a hint, so fitting solutions round its pins stops after this many pieces.
-const max_tries = 4_000_000
 
 // `is_hopeless` is true only if it's certain that no solution keeps all the pins.
 pub data Goal { solution: Layout, is_hopeless: Bool = false }
@@ -19,7 +16,7 @@ pub fn choose_goal(
   layout: Layout,
   pins: [Pin],
   known: Layout,
-  tries: Int = max_tries,
+  tries: Int = max_fitting_tries,
 ) -> Goal {
   require puzzle.set.fits(layout) and pins.size == layout.size()
   require puzzle.is_solved_by(known)
@@ -40,21 +37,20 @@ pub fn choose_goal(
     result.is_hopeless or keeps_pins(result.solution, layout, pins)
   }
 
-  is_pinned = pins.map(pin => pin != :loose)
   for candidate in [known, puzzle.solution] {
-    if wins_keeping(puzzle, candidate, layout, is_pinned) {
-      return Goal { solution: nearer_than(candidate, puzzle, layout, is_pinned) }
+    if wins_keeping(puzzle, candidate, layout, pins) {
+      return Goal { solution: nearer_than(candidate, puzzle, layout, pins) }
     }
   }
 
   var tries_left = tries
-  fit = fit_around(puzzle, layout, is_pinned, edit tries_left)
+  fit = fit_around(puzzle, layout, pins, edit tries_left)
   if fit is :found(found) {
-    return Goal { solution: nearer_than(found, puzzle, layout, is_pinned) }
+    return Goal { solution: nearer_than(found, puzzle, layout, pins) }
   }
 
   // The player may still be close to a solution that this search didn't get to.
-  if fit == :gave_up and nearest(puzzle, layout, is_pinned, 2 * layout.size() + 1) is some(near) {
+  if fit == :gave_up and nearest(puzzle, layout, pins, 2 * layout.size() + 1) is some(near) {
     return Goal { solution: near }
   }
 
@@ -62,20 +58,19 @@ pub fn choose_goal(
   Goal { solution, is_hopeless: fit == :impossible }
 }
 
-fn nearer_than(known: Layout, puzzle: Puzzle, layout: Layout, is_pinned: [Bool]) -> Layout {
-  nearest(puzzle, layout, is_pinned, distance(layout, known)) else known
+fn nearer_than(known: Layout, puzzle: Puzzle, layout: Layout, pins: [Pin]) -> Layout {
+  nearest(puzzle, layout, pins, distance(layout, known)) else known
 }
 
 // The search isn't trusted, so this checks what it finds.
-fn nearest(puzzle: Puzzle, layout: Layout, is_pinned: [Bool], limit: Int) -> Layout? {
-  require puzzle.set.fits(layout) and is_pinned.size == layout.size()
+fn nearest(puzzle: Puzzle, layout: Layout, pins: [Pin], limit: Int) -> Layout? {
+  require puzzle.set.fits(layout) and pins.size == layout.size()
   claim if result is some(found) {
-    wins_keeping(puzzle, found, layout, is_pinned) and distance(layout, found) < limit
+    wins_keeping(puzzle, found, layout, pins) and distance(layout, found) < limit
   }
 
-  kept = List.filled_by(layout.size(), spot => spot).filter(spot => is_pinned[spot])
-  found = try search.nearer_solution(puzzle, layout, limit, kept: kept)
-  if wins_keeping(puzzle, found, layout, is_pinned) and distance(layout, found) < limit {
+  found = try search.nearer_solution(puzzle, layout, pins, limit)
+  if wins_keeping(puzzle, found, layout, pins) and distance(layout, found) < limit {
     found
   } else {
     none
@@ -98,11 +93,11 @@ fn keeping_more_than(
 
   for count in 1..pins_against(known, layout, pins).size {
     for freed in selections(spots_with(pins, :by_hand), count) {
-      is_kept = List.filled_by(pins.size, at => {
-        pins[at] == :by_hint or (pins[at] == :by_hand and not freed.has(at))
+      remaining = List.filled_by(pins.size, at => {
+        if pins[at] == :by_hand and freed.has(at) { Pin.loose } else { pins[at] }
       })
 
-      match fit_around(puzzle, layout, is_kept, edit tries_left) {
+      match fit_around(puzzle, layout, remaining, edit tries_left) {
         :found(solution) => return solution
         :gave_up => return none
         :impossible => {}

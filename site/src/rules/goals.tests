@@ -1,11 +1,7 @@
 import /site/src/choices { Choice }
 import /site/src/levels { Level }
-import ./fitting { all_solutions, all_subsets }
+import ./fitting { all_pinnings, all_solutions, pins_where }
 import ./search { upside_down }
-
-fn by_hand(is_pinned: [Bool]) -> List<Pin> {
-  is_pinned.map(pinned => if pinned { Pin.by_hand } else { Pin.loose })
-}
 
 // The spots whose pins a solution would need out.
 fn clashes(solution: Layout, layout: Layout, pins: [Pin]) -> List<Int> {
@@ -36,10 +32,10 @@ test "on a small board, any pins get the nearest solution that keeps them, or th
   puzzle = each(small + [Choice.fresh(:sniffle, 3), Choice.fresh(:sneeze, 3)]).puzzle()
   solutions = all_solutions(puzzle)
   for layout in [puzzle.start, puzzle.solution.after(:swap(0, 1)).after(:turn(1, 1))] {
-    for is_pinned in all_subsets(layout.size()) {
-      var pins = by_hand(is_pinned)
+    for by_hand in all_pinnings(layout.size()) {
+      var pins = copy by_hand
       check_goal(puzzle, solutions, layout, pins)
-      pins[is_pinned.find(true) else continue] = :by_hint
+      pins[by_hand.find(:by_hand) else continue] = :by_hint
       check_goal(puzzle, solutions, layout, pins)
     }
   }
@@ -56,7 +52,7 @@ test "on a large board that's all pinned, two slips from a solution, only those 
 
 test "a search that gives up doesn't call the pins hopeless, and still has a solution to lead to" {
   puzzle = Level.green.puzzle()
-  pins = by_hand(List.filled_by(12, at => at == 5 or at == 6))
+  pins = pins_where(12, at => at == 5 or at == 6)
   goal = choose_goal(puzzle, puzzle.start, pins, puzzle.solution, tries: 0)
   expect goal == Goal { solution: puzzle.solution, is_hopeless: false }
   expect not clashes(goal.solution, puzzle.start, pins).is_empty()
@@ -65,7 +61,7 @@ test "a search that gives up doesn't call the pins hopeless, and still has a sol
 test "a search that gives up still finds a solution that keeps the pins and is a move away" {
   puzzle = Level.green.puzzle()
   mine = upside_down(puzzle.solution)
-  pins = by_hand(List.filled_by(12, at => at == 5))
+  pins = pins_where(12, at => at == 5)
   expect choose_goal(puzzle, mine.after(:swap(0, 1)), pins, puzzle.solution, tries: 0).solution
     == mine
 }
@@ -74,7 +70,7 @@ test "on the largest board, no single pin makes the search give up" {
   set_time_limit(120s)
   puzzle = Level.green.puzzle()
   spot = each(0..12)
-  var tries_left = max_tries
-  is_kept = List.filled_by(12, at => at == spot)
-  expect fit_around(puzzle, puzzle.start, is_kept, edit tries_left) != :gave_up
+  var tries_left = max_fitting_tries
+  pins = pins_where(12, at => at == spot)
+  expect fit_around(puzzle, puzzle.start, pins, edit tries_left) != :gave_up
 }

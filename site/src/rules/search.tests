@@ -1,7 +1,9 @@
 import /site/src/choices { Choice }
 import /site/src/levels { Level }
 import ./distances { distance }
+import ./fitting { pins_where }
 import ./layout { Move }
+import ./pins { no_pins }
 
 // Every arrangement of the tiles, with no cleverness.
 fn all_layouts(size: Int) -> List<Layout> {
@@ -21,6 +23,10 @@ fn all_layouts(size: Int) -> List<Layout> {
   partial.filter_map(pieces => Layout.of(pieces))
 }
 
+fn nearest_unpinned(puzzle: Puzzle, layout: Layout) -> Layout {
+  nearer_solution(puzzle, layout, no_pins(layout.size()), 99) else panic("nothing was found")
+}
+
 test "on a small board, the search finds a solution as near as trying everything does" {
   puzzle = each(Level.lane, Level.farmyard, Level.pond, Level.hayloft).puzzle()
   layouts = all_layouts(puzzle.start.size())
@@ -28,13 +34,13 @@ test "on a small board, the search finds a solution as near as trying everything
   for at in 0..layouts.size by 97 {
     layout = layouts[at]
     nearest = solutions.map(solution => distance(layout, solution)).min() else panic("no solution")
-    found = nearer_solution(puzzle, layout, 99) else panic("nothing was found")
+    found = nearest_unpinned(puzzle, layout)
     expect puzzle.is_solved_by(found) and distance(layout, found) == nearest
-    expect nearer_solution(puzzle, layout, nearest) is none
+    expect nearer_solution(puzzle, layout, no_pins(layout.size()), nearest) is none
 
     spot = at % layout.size()
     keeping = solutions.filter(solution => solution.pieces[spot] == layout.pieces[spot])
-    kept = nearer_solution(puzzle, layout, 99, kept: [spot])
+    kept = nearer_solution(puzzle, layout, pins_where(layout.size(), one => one == spot), 99)
     expect kept.map(one => keeping.has(one)) != false
     expect kept.map(one => distance(layout, one)) == keeping.map(one => distance(layout, one)).min()
   }
@@ -43,7 +49,7 @@ test "on a small board, the search finds a solution as near as trying everything
 test "on the largest board, a solution that's one swap away is found" {
   puzzle = Level.green.puzzle()
   layout = puzzle.solution.after(:swap(each(0..11), 11))
-  found = nearer_solution(puzzle, layout, 99) else panic("nothing was found")
+  found = nearest_unpinned(puzzle, layout)
   expect puzzle.is_solved_by(found) and distance(layout, found) <= 4
 }
 
@@ -54,7 +60,7 @@ test "at the Town Hall, a solution that's two swaps away is found" {
   puzzle = Level.hall.puzzle()
   expect puzzle.is_solved_by(layout.after(:swap(6, 2)).after(:swap(0, 7)))
 
-  found = nearer_solution(puzzle, layout, 99) else panic("nothing was found")
+  found = nearest_unpinned(puzzle, layout)
   expect puzzle.is_solved_by(found) and distance(layout, found) <= 8
 }
 
@@ -86,7 +92,7 @@ test "on any large board, two moves from a solution, one as near is found" (
       if layout.allows(move) { layout = layout.after(move) }
     }
 
-    found = nearer_solution(puzzle, layout, 99) else panic("nothing was found")
+    found = nearest_unpinned(puzzle, layout)
     expect puzzle.is_solved_by(found) and distance(layout, found) <= distance(layout, solution)
   }
 }
