@@ -236,36 +236,21 @@ pub fn Game.slide(edit self, side: Side) -> Bool {
   true
 }
 
-// Whether this is a turn or a swap of loose tiles that wins.
-spec fn Game.is_won_by(self, move: Move) -> Bool {
-  @layout.allows(move) and @puzzle.is_solved_by(@layout.after(move)) and match move {
-    :swap(one, other) => @pins[one] == :loose and @pins[other] == :loose
-    :turn(spot, _) => @pins[spot] == :loose
-  }
-}
-
-// There are few enough moves to try them all, on a board of any size.
-fn Game.winning_move(self) -> Move? {
-  claim if result is some(move) { @is_won_by(move) }
-  claim if result is none {
-    every move: Move { not @is_won_by(move) }
-  }
-
-  @layout.moves()
-    .first_where(move => @pin_against(move) is none and @puzzle.is_solved_by(@layout.after(move)))
-}
+spec fn Game.is_won_by(self, move: Move) -> Bool { goals.is_won_by(@puzzle, @layout, @pins, move) }
 
 // Whether the next move for this spot wins the game.
 spec fn Game.hint_wins(self, spot: Int) -> Bool {
   @puzzle.set.shape.has(spot) and @hint_for(spot) is some(move) and @is_won_by(move)
 }
 
-// The goal becomes the best solution that's found for the pins. It never changes from one that
-// keeps them all to one that doesn't, or that's further away, so hints can't go round in circles.
-// A win that's one move away counts as the nearest of all, whatever its distance.
+// goals.stet chooses the goal. The hint marks the pins that are in its way, if there are any, and
+// otherwise the first spot that doesn't match it.
 pub fn Game.choose_hint(edit self) -> Hint? {
   claim identical(self, Game { ..old self, goal: @goal })
   claim (result is none) == @is_won()
+
+  // Hints can't go round in circles. If the last goal still keeps the pins, then so does the new
+  // one, and either it's no further away or the hint wins at once.
   claim if keeps_pins(old @goal, @layout, @pins) {
     result is not some(:unpin(_, _))
       and (distance(@layout, @goal) <= distance(@layout, old @goal)
@@ -302,11 +287,6 @@ pub fn Game.choose_hint(edit self) -> Hint? {
   claim if result is some(:unpin(_, false)) { @pins.count(pin => pin == :loose) > 6 }
 
   if @is_won() { return none }
-  if @winning_move() is some(move) {
-    @goal = @layout.after(move)
-    return :place(try first_wrong_spot(@layout, @goal))
-  }
-
   chosen = choose_goal(@puzzle, @layout, @pins, @goal)
   @goal = chosen.solution
   spots = pins_against(@goal, @layout, @pins)

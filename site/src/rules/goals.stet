@@ -1,7 +1,17 @@
-// Chooses the solution that hints lead to, given the tiles that are pinned.
+// Chooses the goal, which is the solution that hints lead to. It's the first of these that's found:
+//
+// 1. A win that's one move away. This comes before nearness, which counts spots and not moves, and
+//    so would put turning three tiles ahead of one swap.
+// 2. The nearest solution that keeps every pin.
+// 3. The solution that keeps the most of the player's pins, and all of those that hints put in.
+//
+// That takes two searches. search.stet works outwards from the player's layout, so it finds what's
+// near. But it's slow to rule anything out, and isn't proved, so its finding nothing shows nothing.
+// fitting.stet pays no heed to nearness, but is proved to miss no solution. So only it can tell the
+// player that their pins can't win.
 import ./fitting { fit_around, max_fitting_tries, wins_keeping }
 import ./distances { distance }
-import ./layout { Layout }
+import ./layout { Layout, Move }
 import ./pins { Pin, keeps_hinted, keeps_pins, pins_against, spots_with }
 import ./puzzle { Puzzle }
 import ./search
@@ -9,9 +19,44 @@ import ./search
 // `is_hopeless` is true only if it's certain that no solution keeps all the pins.
 pub data Goal { solution: Layout, is_hopeless: Bool = false }
 
-// Looks for the nearest solution that keeps every pin, or else for one that keeps as many as it
-// can. `known` is the one that hints have been leading to.
-pub fn choose_goal(
+// Whether this is a turn or a swap of loose tiles that wins.
+pub spec fn is_won_by(puzzle: Puzzle, layout: Layout, pins: [Pin], move: Move) -> Bool {
+  layout.allows(move) and puzzle.is_solved_by(layout.after(move)) and match move {
+    :swap(one, other) => pins[one] == :loose and pins[other] == :loose
+    :turn(spot, _) => pins[spot] == :loose
+  }
+}
+
+// `known` is the solution that hints have been leading to. Game.choose_hint claims what comes of
+// this choice.
+pub fn choose_goal(puzzle: Puzzle, layout: Layout, pins: [Pin], known: Layout) -> Goal {
+  require puzzle.set.fits(layout) and pins.size == layout.size()
+  require puzzle.is_solved_by(known)
+  proved require keeps_hinted(known, layout, pins)
+
+  if winning_move(puzzle, layout, pins) is some(move) {
+    return Goal { solution: layout.after(move) }
+  }
+
+  search_for_goal(puzzle, layout, pins, known)
+}
+
+// There are few enough moves to try them all, on a board of any size.
+fn winning_move(puzzle: Puzzle, layout: Layout, pins: [Pin]) -> Move? {
+  require pins.size == layout.size()
+  claim if result is some(move) { is_won_by(puzzle, layout, pins, move) }
+  claim if result is none {
+    every move: Move { not is_won_by(puzzle, layout, pins, move) }
+  }
+
+  layout.moves().first_where(move => {
+    after = layout.after(move)
+    pins_against(after, layout, pins).is_empty() and puzzle.is_solved_by(after)
+  })
+}
+
+// Looks for the second kind of goal in the list above, or else for the third.
+fn search_for_goal(
   puzzle: Puzzle,
   layout: Layout,
   pins: [Pin],
@@ -37,6 +82,7 @@ pub fn choose_goal(
     result.is_hopeless or keeps_pins(result.solution, layout, pins)
   }
 
+  // Any solution that keeps the pins limits how far the search for the nearest has to look.
   for candidate in [known, puzzle.solution] {
     if wins_keeping(puzzle, candidate, layout, pins) {
       return Goal { solution: nearer_than(candidate, puzzle, layout, pins) }

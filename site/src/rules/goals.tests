@@ -13,7 +13,7 @@ fn clashes(solution: Layout, layout: Layout, pins: [Pin]) -> List<Int> {
 // Compares the goal with the best of all the solutions that keep the hints' own pins.
 fn check_goal(puzzle: Puzzle, solutions: [Layout], layout: Layout, pins: [Pin]) {
   allowed = solutions.filter(one => clashes(one, layout, pins).all(at => pins[at] == :by_hand))
-  goal = choose_goal(puzzle, layout, pins, allowed.last() else return)
+  goal = search_for_goal(puzzle, layout, pins, allowed.last() else return)
   expect allowed.has(goal.solution)
 
   fewest = allowed.map(one => clashes(one, layout, pins).size).min()
@@ -46,14 +46,14 @@ test "on a large board that's all pinned, two slips from a solution, only those 
   mine = upside_down(puzzle.solution)
   layout = mine.after(:swap(0, 4)).after(:turn(7, 1))
   pins = List.filled(layout.size(), Pin.by_hand)
-  goal = choose_goal(puzzle, layout, pins, puzzle.solution)
+  goal = search_for_goal(puzzle, layout, pins, puzzle.solution)
   expect goal.is_hopeless and 1 <= clashes(goal.solution, layout, pins).size <= 3
 }
 
 test "a search that gives up doesn't call the pins hopeless, and still has a solution to lead to" {
   puzzle = Level.green.puzzle()
   pins = pins_where(12, at => at == 5 or at == 6)
-  goal = choose_goal(puzzle, puzzle.start, pins, puzzle.solution, tries: 0)
+  goal = search_for_goal(puzzle, puzzle.start, pins, puzzle.solution, tries: 0)
   expect goal == Goal { solution: puzzle.solution, is_hopeless: false }
   expect not clashes(goal.solution, puzzle.start, pins).is_empty()
 }
@@ -62,7 +62,7 @@ test "a search that gives up still finds a solution that keeps the pins and is a
   puzzle = Level.green.puzzle()
   mine = upside_down(puzzle.solution)
   pins = pins_where(12, at => at == 5)
-  expect choose_goal(puzzle, mine.after(:swap(0, 1)), pins, puzzle.solution, tries: 0).solution
+  expect search_for_goal(puzzle, mine.after(:swap(0, 1)), pins, puzzle.solution, tries: 0).solution
     == mine
 }
 

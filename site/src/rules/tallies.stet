@@ -27,7 +27,11 @@ pub const tally_count = first_spare_tally + animal_count * part_count
 // none.
 pub fn tally_of(is_of_seam: Bool, half: Half, other: Half) -> Int? {
   if half.part == other.part {
-    if is_of_seam { empty_seams_tally } else { first_spare_tally + part_count * Int(half.animal) + Int(half.part) }
+    if is_of_seam {
+      empty_seams_tally
+    } else {
+      first_spare_tally + part_count * Int(half.animal) + Int(half.part)
+    }
   } else if not is_of_seam {
     none
   } else if half.part == :head {
