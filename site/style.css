@@ -6,7 +6,7 @@
 @import "./styles/controls.css";
 @import "./styles/parade.css";
 @import "./styles/panels.css";
-@import "./styles/narrow.css";
+@import "./styles/layouts.css";
 
 @palette { color: #c8402f; gray: warm }
 

@@ -9,9 +9,12 @@ import sys
 sys.dont_write_bytecode = True
 from chromium import PUZZLES, built_page
 
-# The sizes, in pixels, at which a media query changes its mind.
+# The sizes, in pixels, at which a media query changes its mind, even one that's inside another.
 EDGES = """side => [...document.styleSheets].flatMap(sheet => [...sheet.cssRules])
-  .flatMap(rule => rule.conditionText?.match(/\\([^()]*\\)/g) ?? [])
+  .flatMap(function conditions(rule) {
+    return rule.conditionText ? [rule.conditionText, ...[...rule.cssRules].flatMap(conditions)] : [];
+  })
+  .flatMap(condition => condition.match(/\\([^()]*\\)/g) ?? [])
   .filter(query => query.includes(side))
   .map(query => query.match(/([\\d.]+)(px|r?em)/))
   .map(([, size, unit]) => Math.round(size * (unit === "px" ? 1 : 16)))"""

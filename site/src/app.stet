@@ -34,6 +34,13 @@ claim never uses Random.below except [choosing.deal_fresh]
 
 type Panel = puzzles | field_guide | help
 
+// The small layouts leave a stop's story out if its board needs the room.
+table board_class(tiles: Int) -> Literal {
+  0..=4 => "small-board"
+  5..=8 => "medium-board"
+  else  => "large-board"
+}
+
 view Page() {
   var panel: Panel? = none
   var listener = Listener()
@@ -69,7 +76,7 @@ view Page() {
         </button>
       </nav>
     </header>
-    <main class="table">
+    <main class="table {board_class(play.shape.size())}" class.at-stop={play.choice is :stop(_)}>
       <section class="play-area" aria-label="Board">
         <Board key={play.choice}/>
         <Controls/>

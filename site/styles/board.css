@@ -1,7 +1,13 @@
 /* The tiles lie on a spotted handkerchief, which is as large as the window has room for. */
 .cloth-mat {
   --hem: clamp(9px, 1.8vw, 22px);
-  --tile: clamp(96px, (100dvh - 254px) / var(--rows), 330px);
+  --all-but-tiles: calc(
+    62px /* the masthead */
+    + 44px /* the hems, at their widest */
+    + 87px /* the advice and the buttons */
+    + 61px /* the gaps and padding round those, and 17 to spare */
+  );
+  --tile: clamp(96px, (100dvh - var(--all-but-tiles)) / var(--rows), 330px);
   width: min(100%, var(--tile) * var(--columns) + 2 * var(--hem));
   padding: var(--hem);
   border-radius: calc(var(--hem) + 12px);

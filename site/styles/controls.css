@@ -43,3 +43,23 @@
 
 .text-link { display: inline; color: var(--dark-red); font-weight: 700; text-decoration: underline }
 .page button.round { flex: none; width: var(--button-size); padding: 0 }
+
+/* Where --shows-words is 0, a button shrinks to its picture, and keeps its words for screen readers. */
+.page { --shows-words: 1 }
+.label { max-width: calc(var(--shows-words) * 100vw); overflow: hidden }
+
+.page button:has(> .label) {
+  min-width: var(--button-size);
+  gap: calc(var(--shows-words) * 0.45em);
+  padding-inline: calc(var(--shows-words) * 0.86em);
+}
+
+/* In any layout, the buttons below the board have to fit on one line. Undo and Start over lose their
+   words first, and then the tools lose their pictures. */
+@media (width <= 72rem) {
+  .controls { --shows-words: 0 }
+}
+
+@media (width <= 30rem), (orientation: landscape) and (width <= 48rem) {
+  .tools svg, .controls .primary svg { display: none }
+}
