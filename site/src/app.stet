@@ -21,7 +21,9 @@ claim before choosing.grant(request) {
   Progress.work_lost_to(_, request) returned none or dialog.confirm returned true
 }
 
-// A request that holds a code's puzzle is granted only if that puzzle was read from a code.
+// A code's puzzle is requested, or granted, only once that puzzle has been read from a code.
+claim before choosing.request_code(named) { read_code returned some(named) }
+
 claim before choosing.grant(request) {
   if request is :code(named) { read_code returned some(named) }
 }

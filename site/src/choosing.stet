@@ -23,13 +23,17 @@ pub fn go_on() {
 pub type CodeOutcome = opened | refused | declined
 
 pub fn open_code(typed: Str) -> CodeOutcome {
-  // Until its request is granted, it opens no puzzle and saves nothing.
+  // It makes just the one kind of request. Until that's granted, it opens and saves nothing.
+  claim never uses grant except [request_code]
   claim never uses play.open except [grant]
   claim never uses Storage.set except [grant]
 
   chosen = read_code(typed) else return :refused
-  if await ask_and_grant(:code(chosen)) { :opened } else { :declined }
+  if await request_code(chosen) { :opened } else { :declined }
 }
+
+// This has a name of its own so that app.stet can claim when it's called.
+fn request_code(named: Choice) -> Bool { await ask_and_grant(:code(named)) }
 
 // Every request comes through here. It waits only if there's a question to ask, and returns false
 // if the player says no.
