@@ -1,8 +1,8 @@
 // A puzzle that's being played.
 import ./animals { Creature }
 import ./census { count_of }
-import ./goals { choose_goal }
 import ./distances { distance, first_wrong_spot, step_toward }
+import ./goals { choose_goal }
 import ./layout { Layout, Move }
 import ./pins { Pin, keeps_hinted, keeps_pins, no_pins, pins_against }
 import ./puzzle { Puzzle }

@@ -9,8 +9,8 @@
 // near. But it's slow to rule anything out, and isn't proved, so its finding nothing shows nothing.
 // fitting.stet pays no heed to nearness, but is proved to miss no solution. So only it can tell the
 // player that their pins can't win.
-import ./fitting { fit_around, max_fitting_tries, wins_keeping }
 import ./distances { distance }
+import ./fitting { fit_around, max_fitting_tries, wins_keeping }
 import ./layout { Layout, Move }
 import ./pins { Pin, keeps_hinted, keeps_pins, pins_against, spots_with }
 import ./puzzle { Puzzle }

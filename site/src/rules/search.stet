@@ -1,8 +1,8 @@
 // Looks for the solution that's nearest to the player's layout, so that a hint builds on their
 // work. Nothing here is trusted, since goals.stet checks what's found.
 import ./animals { Creature, Half, join }
-import ./fitting { may_give_up }
 import ./distances { gap }
+import ./fitting { may_give_up }
 import ./layout { Layout, Piece, Turns }
 import ./pins { Pin }
 import ./puzzle { Puzzle }
